@@ -1,0 +1,48 @@
+// Follows one source's message numbers, and decides which of its messages can be applied.
+
+must not panic
+
+pub type Verdict =
+  | apply
+  | stale  // Its number is no higher than one that has been seen.
+  | gap    // The message before it is missing, so the source has just been excluded.
+  | still_excluded
+
+pub type Sequence { pub readonly highest: u64? = none, pub readonly is_excluded: Bool = false }
+
+// A new source has no quotes, and its first message is number 1.
+pub fn Sequence.new() -> Sequence {
+  claim result.highest is none and not result.is_excluded
+
+  Sequence {}
+}
+
+// Records a message's number, and says what to do with the message.
+pub fn Sequence.admit(edit self, number: u64, is_resend: Bool) -> Verdict {
+  spec is_new = not (old @highest is some(seen) and number <= seen)
+  spec is_next = number == (old @highest else 0) + 1
+
+  claim (result == :stale) == not is_new
+  claim (result == :apply) == (is_new and (is_resend or (is_next and not old @is_excluded)))
+  claim if is_new { @highest == number } else { identical(self, old self) }
+  claim if is_new { @is_excluded == (result != :apply) }
+
+  // A gap is reported once, and only a resend ends the exclusion.
+  claim (result == :gap) == (@is_excluded and not old @is_excluded)
+  claim if old @is_excluded and not is_resend { @is_excluded and result != :apply }
+
+  if @highest is some(highest) and number <= highest { return :stale }
+  follows = number > 0 and number - 1 == (@highest else 0)
+
+  // Numbers are followed during an exclusion too. Otherwise a late resend could bring back quotes
+  // that one of the ignored messages withdrew.
+  @highest = number
+  if is_resend {
+    @is_excluded = false
+    return :apply
+  }
+
+  if @is_excluded { return :still_excluded }
+  @is_excluded = not follows
+  if follows { :apply } else { :gap }
+}
