@@ -1,3 +1,170 @@
 // Keeps the best bids and offers for each shipping route, from the quotes of several sources.
+//
+// Give each message to `Desk.receive`, and read a route's best prices with `Desk.ladder`.
 
 pub module
+
+import ./core/book { Book }
+import ./core/ladder as rows { SortKey }
+import ./core/sequence { Sequence }
+
+// The number of rows in a ladder.
+pub const depth = rows.depth
+
+// Prices run from `-max_price` to `max_price`, so that eight of them fit in a vector.
+pub const max_price = 2_147_483_646
+
+// The most tonnage in one quote. A row's total can be far higher.
+pub const max_tonnes = 4_294_967_295
+
+// The highest bid is the best one, and so is the lowest offer.
+pub type Side = bid | offer
+
+pub data Quote {
+  id: u64,     // Each source has its own ids, which cover all its routes.
+  route: Int,  // Routes are numbered from 0.
+  side: Side,
+  price: Int,   // In a whole unit of your choice, such as cents a tonne.
+  tonnes: Int,  // A quote for 0 tonnes is a withdrawal.
+}
+
+pub type Event =
+  | quote(Quote)         // A new quote, or one that replaces the source's quote with that id.
+  | withdrawal(u64)      // Removes the source's quote with this id, if there is one.
+  | resend(List<Quote>)  // Every quote that the source has. It replaces all the earlier ones.
+  | heartbeat            // Uses up a message number, and changes no quote.
+
+// Sources are numbered from 0, and each of them numbers its messages from 1.
+pub data Message { source: Int, number: u64, event: Event }
+
+// What became of a message.
+pub type Outcome =
+  | applied
+  | stale             // It was a repeat or came late, and was ignored.
+  | excluded(Reason)  // The source's quotes are off the ladders. Ask it to resend everything.
+  | awaiting_resend   // The source was excluded already, and the message was ignored.
+
+// Why a source was excluded. A message that can't be applied counts as a lost one, since it might
+// have replaced a quote that's on a ladder.
+pub type Reason = gap | unknown_route(Quote) | bad_price(Quote) | bad_tonnes(Quote)
+
+// A price, and the total tonnage that's quoted at it.
+pub data Row { price: Int, tonnes: Int }
+
+// Where a live quote's tonnage is counted.
+type Placement { book: Size, key: SortKey, tonnes: u32 }
+
+// An excluded source has no quotes, here or in any book.
+type Source { sequence: Sequence, quotes: Map<u64, Placement> }
+
+// The ladders of all routes. Each route has two books, one for each side.
+pub type Desk { books: List<Book>, sources: List<Source> }
+
+pub fn Desk.new(routes: Size, sources: Size) -> Desk {
+  Desk {
+    books: List.filled(2 * routes, Book(sources)),
+    sources: List.filled(sources, Source { sequence: Sequence(), quotes: Map() }),
+  }
+}
+
+pub fn Desk.route_count(self) -> Size { @books.size / 2 }
+
+pub fn Desk.source_count(self) -> Size { @sources.size }
+
+// Says whether the source's quotes are being left out until it resends everything.
+pub fn Desk.is_excluded(self, source: Int) -> Bool {
+  require 0 <= source < @source_count()
+
+  @sources[source].sequence.is_excluded
+}
+
+// Returns up to `depth` rows, with the best price first.
+pub fn Desk.ladder(self, route: Int, side: Side) -> List<Row> {
+  require 0 <= route < @route_count()
+
+  merged = @books[book_of(route, side)].merged
+  var ladder = List<Row>()
+  for at in 0..depth {
+    if row_at(merged, at, side) is some(row) { ladder.push(row) }
+  }
+
+  ladder
+}
+
+// Applies a message, unless it's out of sequence or out of range.
+pub simd fn Desk.receive(edit self, message: Message) -> Outcome {
+  require 0 <= message.source < @source_count()
+
+  source = message.source
+  match @sources[source].sequence.admit(message.number, message.event is :resend(_)) {
+    :apply => {}
+    :stale => return :stale
+    :still_excluded => return :awaiting_resend
+    :gap => return @exclude(source, :gap)
+  }
+
+  match message.event {
+    :quote(quote) => @put(source, quote) catch reason { return @exclude(source, reason) }
+    :withdrawal(id) => @withdraw(source, id)
+    :resend(quotes) => @replace_quotes(source, quotes) catch reason {
+      return @exclude(source, reason)
+    }
+    :heartbeat => {}
+  }
+
+  :applied
+}
+
+inline fn Desk.put(edit self, source: Size, quote: Quote) fails Reason {
+  placed = placement_of(quote, @route_count())
+  if placed.tonnes == 0 { return @withdraw(source, quote.id) }
+
+  // Adding comes first, so that no row closes and opens again when only the tonnage changes.
+  @books[placed.book].add(source, placed.key, placed.tonnes)
+  if @sources[source].quotes.put(quote.id, placed) is some(replaced) {
+    @books[replaced.book].subtract(source, replaced.key, replaced.tonnes)
+  }
+}
+
+inline fn Desk.withdraw(edit self, source: Size, id: u64) {
+  placed = @sources[source].quotes.swap_remove(id) else return
+  @books[placed.book].subtract(source, placed.key, placed.tonnes)
+}
+
+simd fn Desk.replace_quotes(edit self, source: Size, quotes: [Quote]) fails Reason {
+  @drop_quotes(source)
+  for quote in quotes { @put(source, quote) }
+}
+
+fn Desk.exclude(edit self, source: Size, reason: Reason) -> Outcome {
+  @sources[source].sequence.exclude()
+  @drop_quotes(source)
+  :excluded(reason)
+}
+
+fn Desk.drop_quotes(edit self, source: Size) {
+  @sources[source].quotes.clear()
+  for edit book in @books { _ = book.clear(source) }
+}
+
+fn placement_of(quote: Quote, route_count: Size) -> Placement fails Reason {
+  if not 0 <= quote.route < route_count { fail :unknown_route(quote) }
+  if not -max_price <= quote.price <= max_price { fail :bad_price(quote) }
+  if not 0 <= quote.tonnes <= max_tonnes { fail :bad_tonnes(quote) }
+
+  Placement {
+    book: book_of(quote.route, quote.side),
+    key: SortKey(quote.price * sign_of(quote.side)),
+    tonnes: u32(quote.tonnes),
+  }
+}
+
+fn row_at(ladder: rows.Ladder, at: rows.Lane, side: Side) -> Row? {
+  key = try SortKey.of(ladder.keys[at])
+  Row { price: Int(key) * sign_of(side), tonnes: ladder.tonnes[at] }
+}
+
+// A bid's key is its price negated, so that the lowest key is the best on both sides.
+fn sign_of(side: Side) -> Int { 2 * Int(side) - 1 }
+
+fn book_of(route: Size, side: Side) -> Size { 2 * route + Int(side) }

@@ -46,3 +46,10 @@ pub fn Sequence.admit(edit self, number: u64, is_resend: Bool) -> Verdict {
   @is_excluded = not follows
   if follows { :apply } else { :gap }
 }
+
+// Excludes the source until it resends everything, as if a message had been lost.
+pub fn Sequence.exclude(edit self) {
+  claim @is_excluded and @highest == old @highest
+
+  @is_excluded = true
+}

@@ -1,0 +1,90 @@
+fn bid(id: u64, price: Int, tonnes: Int) -> Quote {
+  Quote { id, route: 0, side: :bid, price, tonnes }
+}
+
+fn offer(id: u64, price: Int, tonnes: Int) -> Quote {
+  Quote { ..bid(id, price, tonnes), side: :offer }
+}
+
+fn Desk.send(edit self, source: Int, number: u64, take event: Event) -> Outcome {
+  @receive(Message { source, number, event })
+}
+
+// Returns one side of route 0 as pairs of price and tonnage.
+fn Desk.pairs(self, side: Side) -> List<(Int, Int)> {
+  @ladder(0, side).map(row => (row.price, row.tonnes))
+}
+
+test "bids fall, offers rise, and each price has its total" {
+  var desk = Desk(1, 2)
+  expect desk.send(0, 1, :resend([bid(1, 90, 5), bid(2, 95, 6), offer(3, 99, 7)])) == :applied
+  expect desk.send(1, 1, :resend([bid(1, 90, 10), offer(2, 97, 20), bid(3, -4, 30)])) == :applied
+  expect desk.pairs(:bid) == [(95, 6), (90, 15), (-4, 30)]
+  expect desk.pairs(:offer) == [(97, 20), (99, 7)]
+}
+
+test "a changed quote leaves nothing at its old price, side or route" {
+  var desk = Desk(2, 1)
+  expect desk.send(0, 1, :quote(bid(7, 90, 5))) == :applied
+  expect desk.send(0, 2, :quote(bid(7, 90, 3))) == :applied
+  expect desk.pairs(:bid) == [(90, 3)]
+  expect desk.send(0, 3, :quote(Quote { ..offer(7, 91, 4), route: 1 })) == :applied
+  expect desk.pairs(:bid) == [] and desk.ladder(1, :offer) == [Row { price: 91, tonnes: 4 }]
+}
+
+test "withdrawing a visible price promotes the next from reserve" {
+  var desk = Desk(1, 1)
+  expect desk.send(0, 1, :resend(List.filled_by(10, n => offer(u64(n), n, 100 + n)))) == :applied
+  expect desk.send(0, 2, each(Event.withdrawal(0), :quote(offer(0, 0, 0)))) == :applied
+  expect desk.pairs(:offer) == List.filled_by(8, n => (n + 1, 101 + n))
+}
+
+test "a source with a gap is left out until it resends everything" {
+  var desk = Desk(1, 2)
+  expect desk.send(0, 1, :quote(bid(1, 90, 5))) == :applied
+  expect desk.send(1, 1, :quote(bid(1, 90, 6))) == :applied
+  expect desk.send(0, 3, :heartbeat) == :excluded(:gap)
+  expect desk.send(0, 2, :quote(bid(2, 91, 1))) == :stale
+  expect desk.send(0, 4, :quote(bid(3, 92, 1))) == :awaiting_resend
+  expect desk.is_excluded(0) and desk.pairs(:bid) == [(90, 6)]
+
+  expect desk.send(0, 5, :resend([bid(3, 92, 1)])) == :applied
+  expect desk.send(0, 6, :withdrawal(1)) == :applied
+  expect not desk.is_excluded(0) and desk.pairs(:bid) == [(92, 1), (90, 6)]
+}
+
+test "a quote that's out of range excludes its source, even partway through a resend" {
+  reason = each(
+    Reason.unknown_route(Quote { ..bid(1, 1, 1), route: 1 }),
+    :unknown_route(Quote { ..bid(1, 1, 1), route: -1 }),
+    :bad_price(offer(1, max_price + 1, 1)),
+    :bad_price(bid(1, -max_price - 1, 1)),
+    :bad_price(bid(1, Int.min_value(), 1)),
+    :bad_tonnes(bid(1, 1, -1)),
+    :bad_tonnes(bid(1, 1, max_tonnes + 1)),
+  )
+  bad = match reason {
+    :unknown_route(quote) | :bad_price(quote) | :bad_tonnes(quote) => quote
+    :gap => panic("each case has a quote")
+  }
+
+  var desk = Desk(1, 1)
+  expect desk.send(0, 1, :quote(bid(1, 90, 5))) == :applied
+  expect desk.send(0, 2, each(Event.quote(bad), :resend([bid(2, 80, 5), bad]))) == :excluded(reason)
+  expect desk.is_excluded(0) and desk.pairs(:bid) == []
+}
+
+test "the widest prices are shown, and totals pass 32 bits exactly" {
+  var desk = Desk(1, 3)
+  for source in 0..3 {
+    quotes = [max_price, -max_price].flat_map(price => [
+      bid(u64(price + max_price), price, max_tonnes),
+      offer(u64(price + max_price + 1), price, max_tonnes),
+    ])
+    expect desk.send(source, 1, :resend(quotes)) == :applied
+  }
+
+  expect desk.send(2, 3, :heartbeat) == :excluded(:gap)
+  expect desk.pairs(:bid) == [(max_price, 8_589_934_590), (-max_price, 8_589_934_590)]
+  expect desk.pairs(:offer) == desk.pairs(:bid).reversed()
+}
