@@ -1,0 +1,65 @@
+// A plain version of the package, written from the spec. It keeps one list of live quotes, and
+// sorts it whenever a ladder is wanted.
+
+import ladders { Message, Outcome, Quote, Reason, Row, Side }
+
+data Live { source: Int, quote: Quote }
+
+pub data Model {
+  routes: Int,
+  live: List<Live> = [],
+  received: List<(Int, u64)> = [],  // The source and number of each message so far.
+  excluded: Set<Int> = Set(),
+}
+
+pub fn Model.ladder(self, route: Int, side: Side) -> List<Row> {
+  quotes =
+    @live.map(entry => entry.quote).filter(quote => quote.route == route and quote.side == side)
+  var prices = Set.of(quotes.map(quote => quote.price)).keys().sorted()
+  if side == :bid { prices.reverse() }
+  prices.first_items(8).map(price => Row {
+    price,
+    tonnes: quotes.filter(quote => quote.price == price).sum(quote => quote.tonnes),
+  })
+}
+
+pub fn Model.receive(edit self, message: Message) -> Outcome {
+  source = message.source
+  earlier = @received.filter(entry => entry.0 == source).map(entry => entry.1)
+  if earlier.any(number => number >= message.number) { return :stale }
+  @received.push((source, message.number))
+
+  if message.event is :resend(quotes) {
+    @excluded.retain(other => other != source)
+    @live.retain(entry => entry.source != source)
+    return @put_all(source, quotes)
+  }
+
+  if @excluded.has(source) { return :awaiting_resend }
+  if message.number != (earlier.max() else 0) + 1 { return @exclude(source, :gap) }
+  if message.event is :quote(quote) { return @put_all(source, [quote]) }
+  if message.event is :withdrawal(id) { @remove(source, id) }
+  :applied
+}
+
+fn Model.put_all(edit self, source: Int, quotes: [Quote]) -> Outcome {
+  for quote in quotes {
+    if quote.route < 0 or quote.route >= @routes { return @exclude(source, :unknown_route(quote)) }
+    if quote.price.abs() > (1 << 31) - 2 { return @exclude(source, :bad_price(quote)) }
+    if quote.tonnes < 0 or quote.tonnes >= 1 << 32 { return @exclude(source, :bad_tonnes(quote)) }
+    @remove(source, quote.id)
+    if quote.tonnes > 0 { @live.push(Live { source, quote }) }
+  }
+
+  :applied
+}
+
+fn Model.remove(edit self, source: Int, id: u64) {
+  @live.retain(entry => entry.source != source or entry.quote.id != id)
+}
+
+fn Model.exclude(edit self, source: Int, reason: Reason) -> Outcome {
+  _ = @excluded.add(source)
+  @live.retain(entry => entry.source != source)
+  :excluded(reason)
+}

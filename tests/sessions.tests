@@ -1,0 +1,68 @@
+// Plays random trading sessions on a desk and on the plain model, and compares them.
+
+import ladders { Desk, Event, Message, Quote, Side, max_price, max_tonnes }
+import random
+import ./model { Model }
+
+// Few prices make sources collide, and many ids fill the reserves.
+data Market { rng: random.Rng, routes: Int, prices: Int, ids: Int, numbers: List<Int> }
+
+fn Market.new(seed: u32) -> Market {
+  var rng = random.new(seed)
+  routes = 1 + rng.below(2)
+  prices = [3, 12, 40, 400][rng.below(4)]
+  ids = [4, 30, 120][rng.below(3)]
+  numbers = List.filled(1 + rng.below(5), 0)
+  Market { rng, routes, prices, ids, numbers }
+}
+
+// Returns one of the edge cases once in a while, and otherwise the usual value.
+fn Market.rarely(edit self, one_in: Int, edges: [Int], usual: Int) -> Int {
+  if @rng.below(one_in) == 0 { edges[@rng.below(edges.size)] } else { usual }
+}
+
+fn Market.quote(edit self) -> Quote {
+  price = @rarely(40, [max_price, -max_price], @rng.below(@prices) - @prices / 2)
+  tonnes = @rarely(10, [0, max_tonnes, max_tonnes], 1 + @rng.below(3))
+  Quote {
+    id: u64(@rng.below(@ids)),
+    route: @rarely(2000, [-1, @routes], @rng.below(@routes)),
+    side: Side.all[@rng.below(2)],
+    price: @rarely(2000, [max_price + 1, -max_price - 1], price),
+    tonnes: @rarely(2000, [-1, max_tonnes + 1], tonnes),
+  }
+}
+
+fn Market.message(edit self, model: Model) -> Message {
+  source = @rng.below(@numbers.size)
+  number = max(0, @numbers[source] + @rarely(30, [-2, 0, 2, 5], 1))
+  @numbers[source] = max(@numbers[source], number)
+
+  event: Event = if @rng.below(if model.excluded.has(source) { 3 } else { 60 }) == 0 {
+    :resend(List.filled_by(@rng.below(@ids), _ => @quote()))
+  } else {
+    match @rng.below(10) {
+      0 => :heartbeat
+      1..=3 => :withdrawal(u64(@rng.below(@ids)))
+      else => :quote(@quote())
+    }
+  }
+
+  Message { source, number: u64(number), event }
+}
+
+test "after each message, every ladder is the top of a plain sort" (seed: u32) {
+  var market = Market(seed)
+  var desk = Desk(market.routes, market.numbers.size), model = Model { routes: market.routes }
+  for _ in 0..300 {
+    message = market.message(model)
+    expect desk.receive(message) == model.receive(message)
+    for source in 0..desk.source_count() {
+      expect desk.is_excluded(source) == model.excluded.has(source)
+    }
+
+    for route in 0..market.routes {
+      for side in Side.all { expect desk.ladder(route, side) == model.ladder(route, side) }
+    }
+  }
+}
