@@ -1,9 +1,11 @@
 // Keeps the best bids and offers for each shipping route, from the quotes of several sources.
 //
-// Give each message to `Desk.receive`, and read a route's best prices with `Desk.ladder`.
+// Give each message to `Desk.receive`. Then `Desk.take_changes` returns the rows to redraw, and
+// `Desk.ladder` returns all of a route's best prices.
 
 pub module
 
+import masks
 import ./core/book { Book }
 import ./core/ladder as rows { SortKey }
 import ./core/sequence { Sequence }
@@ -51,6 +53,9 @@ pub type Reason = gap | unknown_route(Quote) | bad_price(Quote) | bad_tonnes(Quo
 // A price, and the total tonnage that's quoted at it.
 pub data Row { price: Int, tonnes: Int }
 
+// What one row of a ladder now shows. Position 0 has the best price, and none is an empty row.
+pub data Change { route: Int, side: Side, position: Int, row: Row? }
+
 // Where a live quote's tonnage is counted.
 type Placement { book: Size, key: SortKey, tonnes: u32 }
 
@@ -58,7 +63,12 @@ type Placement { book: Size, key: SortKey, tonnes: u32 }
 type Source { sequence: Sequence, quotes: Map<u64, Placement> }
 
 // The ladders of all routes. Each route has two books, one for each side.
-pub type Desk { books: List<Book>, sources: List<Source> }
+pub type Desk {
+  books: List<Book>,
+  sources: List<Source>,
+  // The books whose ladders were edited since the last report, once each.
+  touched: List<Size> = [],
+}
 
 pub fn Desk.new(routes: Size, sources: Size) -> Desk {
   Desk {
@@ -115,20 +125,58 @@ pub simd fn Desk.receive(edit self, message: Message) -> Outcome {
   :applied
 }
 
+// Returns the rows that differ from what they were at the last call. At first all rows are empty.
+// A row that has changed and changed back isn't among them.
+pub fn Desk.take_changes(edit self) -> List<Change> {
+  var changes = List<Change>()
+  @take_changes_into(edit changes)
+  changes
+}
+
+// Does the same as `take_changes`, but adds to a list that the caller can clear and use again.
+pub simd fn Desk.take_changes_into(edit self, edit changes: List<Change>) {
+  for index in @touched {
+    edit book = @books[index]
+    side = Side.all[index % 2]
+    var changed: u64 = book.report()
+    while changed != 0 {
+      position = masks.first_set_bit(changed)
+      changes.push(Change {
+        route: index / 2,
+        side,
+        position,
+        row: row_at(book.merged, position, side),
+      })
+
+      changed = masks.clear_first_set_bit(changed)
+    }
+  }
+
+  @touched.clear()
+}
+
+// Every edit to a book goes through here, so that none is missing from the next report.
+inline fn Desk.edit_book(edit self, index: Size, action: fn(edit Book)) {
+  edit book = @books[index]
+  was_touched = book.is_touched
+  action(edit book)
+  if book.is_touched and not was_touched { @touched.push(index) }
+}
+
 inline fn Desk.put(edit self, source: Size, quote: Quote) fails Reason {
   placed = placement_of(quote, @route_count())
   if placed.tonnes == 0 { return @withdraw(source, quote.id) }
 
   // Adding comes first, so that no row closes and opens again when only the tonnage changes.
-  @books[placed.book].add(source, placed.key, placed.tonnes)
+  @edit_book(placed.book, (edit book) => book.add(source, placed.key, placed.tonnes))
   if @sources[source].quotes.put(quote.id, placed) is some(replaced) {
-    @books[replaced.book].subtract(source, replaced.key, replaced.tonnes)
+    @edit_book(replaced.book, (edit book) => book.subtract(source, replaced.key, replaced.tonnes))
   }
 }
 
 inline fn Desk.withdraw(edit self, source: Size, id: u64) {
   placed = @sources[source].quotes.swap_remove(id) else return
-  @books[placed.book].subtract(source, placed.key, placed.tonnes)
+  @edit_book(placed.book, (edit book) => book.subtract(source, placed.key, placed.tonnes))
 }
 
 simd fn Desk.replace_quotes(edit self, source: Size, quotes: [Quote]) fails Reason {
@@ -144,7 +192,7 @@ fn Desk.exclude(edit self, source: Size, reason: Reason) -> Outcome {
 
 fn Desk.drop_quotes(edit self, source: Size) {
   @sources[source].quotes.clear()
-  for edit book in @books { _ = book.clear(source) }
+  for index in 0..@books.size { @edit_book(index, (edit book) => book.clear(source)) }
 }
 
 fn placement_of(quote: Quote, route_count: Size) -> Placement fails Reason {

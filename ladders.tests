@@ -88,3 +88,25 @@ test "the widest prices are shown, and totals pass 32 bits exactly" {
   expect desk.pairs(:bid) == [(max_price, 8_589_934_590), (-max_price, 8_589_934_590)]
   expect desk.pairs(:offer) == desk.pairs(:bid).reversed()
 }
+
+test "only the rows that differ are reported" {
+  var desk = Desk(1, 1)
+  quotes = List.filled_by(9, n => offer(u64(n), n, 10))
+  expect desk.send(0, 1, :resend(quotes)) == :applied
+  expect desk.take_changes().size == depth and desk.take_changes() == []
+
+  // Neither a change in reserve nor one that's undone can be seen.
+  expect desk.send(0, 2, :quote(offer(8, 8, 99))) == :applied
+  expect desk.send(0, 4, :heartbeat) == :excluded(:gap)
+  expect desk.send(0, 5, :resend(quotes)) == :applied
+  expect desk.take_changes() == []
+
+  expect desk.send(0, 6, :withdrawal(6)) == :applied
+  expect desk.take_changes() == [
+    Change { route: 0, side: :offer, position: 6, row: Row { price: 7, tonnes: 10 } },
+    Change { route: 0, side: :offer, position: 7, row: Row { price: 8, tonnes: 10 } },
+  ]
+
+  expect desk.send(0, 7, :withdrawal(8)) == :applied
+  expect desk.take_changes() == [Change { route: 0, side: :offer, position: 7, row: none }]
+}

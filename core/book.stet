@@ -7,15 +7,21 @@ import ./ladder { Ladder, SortKey, depth, vacant }
 import ./levels { Levels }
 import ./merge { add_matching, merge_keys }
 
-pub type Book { pub readonly merged: Ladder, sources: List<Levels> }
+pub type Book {
+  pub readonly merged: Ladder = Ladder {},
+  reported: Ladder = Ladder {},           // What `merged` was at the last report.
+  pub readonly is_touched: Bool = false,  // Whether `merged` has been edited since then.
+  sources: List<Levels>,
+}
 
 pub fn Book.new(source_count: Size) -> Book {
-  Book { merged: Ladder {}, sources: List.filled(source_count, Levels()) }
+  Book { sources: List.filled(source_count, Levels()) }
 }
 
 pub inline fn Book.add(edit self, source: Size, key: SortKey, tonnes: Int) {
   @sources[source].add(key, tonnes)
   at = @merged.place_of(key) else return
+  @is_touched = true
 
   // If so good a price isn't in the ladder yet, then no other source quotes it.
   if @merged.keys[at] == key { @merged.tonnes[at] += tonnes } else { @merged.open(at, key, tonnes) }
@@ -25,16 +31,25 @@ pub inline fn Book.add(edit self, source: Size, key: SortKey, tonnes: Int) {
 pub inline fn Book.subtract(edit self, source: Size, key: SortKey, tonnes: Int) {
   @sources[source].subtract(key, tonnes)
   at = @merged.place_of(key) else return
+  @is_touched = true
   @merged.tonnes[at] -= tonnes
   if @merged.tonnes[at] == 0 { @merge_sources() }
 }
 
-// Drops all of a source's prices. Returns false if it had none.
-pub fn Book.clear(edit self, source: Size) -> Bool {
-  if @sources[source].is_empty() { return false }
+// Drops all of a source's prices.
+pub fn Book.clear(edit self, source: Size) {
+  if @sources[source].is_empty() { return }
   @sources[source] = Levels()
+  @is_touched = true
   @merge_sources()
-  true
+}
+
+// Returns a mask of the rows that aren't what they were at the last call.
+pub inline fn Book.report(edit self) -> u32 {
+  changed = @merged.rows_unlike(@reported)
+  @reported = @merged
+  @is_touched = false
+  changed
 }
 
 simd fn Book.merge_sources(edit self) {

@@ -55,6 +55,25 @@ pub inline fn Ladder.close(edit self, at: Lane, last_key: i32, last_tonnes: Int)
   @tonnes = closed(@tonnes, at, last_tonnes)
 }
 
+// Returns a mask with a bit for each row whose key or tonnage isn't the same in both ladders.
+pub inline fn Ladder.rows_unlike(self, other: Ladder) -> u32 {
+  claim result < 1 << depth
+  claim every k in 0..depth {
+    has_bit(result, k) == (@keys[k] != other.keys[k] or @tonnes[k] != other.tonnes[k])
+  }
+
+  var keys: u32 = 0, tonnes: u32 = 0
+  for k in 0..depth {
+    keys |= if @keys[k] != other.keys[k] { u32(1) << k } else { 0 }
+  }
+
+  for k in 0..depth {
+    tonnes |= if @tonnes[k] != other.tonnes[k] { u32(1) << k } else { 0 }
+  }
+
+  keys | tonnes
+}
+
 inline fn opened<T: Plain>(column: [T; depth], at: Lane, item: T) -> [T; depth] {
   var moved = [item; depth]
   for k in 0..depth { moved[k] = column[(k + depth - 1) % depth] }

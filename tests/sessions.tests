@@ -1,6 +1,6 @@
 // Plays random trading sessions on a desk and on the plain model, and compares them.
 
-import ladders { Desk, Event, Message, Quote, Side, max_price, max_tonnes }
+import ladders { Desk, Event, Message, Quote, Row, Side, max_price, max_tonnes }
 import random
 import ./model { Model }
 
@@ -64,5 +64,33 @@ test "after each message, every ladder is the top of a plain sort" (seed: u32) {
     for route in 0..market.routes {
       for side in Side.all { expect desk.ladder(route, side) == model.ladder(route, side) }
     }
+  }
+}
+
+test "a screen that applies the changes stays right, and is sent nothing that it has" (seed: u32) {
+  var market = Market(seed), screen = Map<(Int, Side, Int), Row>()
+  var desk = Desk(market.routes, market.numbers.size), model = Model { routes: market.routes }
+  for _ in 0..80 {
+    for _ in 0..market.rarely(4, [0, 3, 20], 1) {
+      message = market.message(model)
+      expect desk.receive(message) == model.receive(message)
+    }
+
+    var seen = Set<(Int, Side, Int)>()
+    for change in desk.take_changes() {
+      cell = (change.route, change.side, change.position)
+      expect not seen.has(cell) and screen.get(cell) != change.row
+      _ = seen.add(cell)
+      if change.row is some(row) { screen[cell] = row } else { screen.swap_remove(cell) }
+    }
+
+    var expected = Map<(Int, Side, Int), Row>()
+    for route in 0..market.routes {
+      for side in Side.all {
+        for position, row in model.ladder(route, side) { expected[(route, side, position)] = row }
+      }
+    }
+
+    expect screen == expected
   }
 }
