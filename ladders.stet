@@ -125,6 +125,15 @@ pub simd fn Desk.receive(edit self, message: Message) -> Outcome {
   :applied
 }
 
+// Call this when a source disconnects, or starts its numbers again. Its quotes are left out until
+// it resends everything, and that message can have any number.
+pub fn Desk.reset_source(edit self, source: Int) {
+  require 0 <= source < @source_count()
+
+  @sources[source].sequence.reset()
+  @drop_quotes(source)
+}
+
 // Returns the rows that differ from what they were at the last call. At first all rows are empty.
 // A row that has changed and changed back isn't among them.
 pub fn Desk.take_changes(edit self) -> List<Change> {

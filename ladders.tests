@@ -110,3 +110,13 @@ test "only the rows that differ are reported" {
   expect desk.send(0, 7, :withdrawal(8)) == :applied
   expect desk.take_changes() == [Change { route: 0, side: :offer, position: 7, row: none }]
 }
+
+test "a source that's reset can start its numbers again, with a resend" {
+  var desk = Desk(1, 1)
+  expect desk.send(0, 500, :resend([bid(1, 90, 5)])) == :applied
+  desk.reset_source(0)
+  expect desk.is_excluded(0) and desk.pairs(:bid) == []
+  expect desk.send(0, 1, :quote(bid(2, 91, 5))) == :awaiting_resend
+  expect desk.send(0, 2, :resend([bid(3, 92, 5)])) == :applied
+  expect desk.pairs(:bid) == [(92, 5)]
+}

@@ -53,3 +53,11 @@ pub fn Sequence.exclude(edit self) {
 
   @is_excluded = true
 }
+
+// Excludes the source, and forgets its numbers, so that a resend with any number ends that.
+pub fn Sequence.reset(edit self) {
+  claim @is_excluded and @highest is none
+
+  @highest = none
+  @is_excluded = true
+}

@@ -42,6 +42,11 @@ pub fn Model.receive(edit self, message: Message) -> Outcome {
   :applied
 }
 
+pub fn Model.reset_source(edit self, source: Int) {
+  @received.retain(entry => entry.0 != source)
+  _ = @exclude(source, :gap)
+}
+
 fn Model.put_all(edit self, source: Int, quotes: [Quote]) -> Outcome {
   for quote in quotes {
     if quote.route < 0 or quote.route >= @routes { return @exclude(source, :unknown_route(quote)) }

@@ -51,12 +51,25 @@ fn Market.message(edit self, model: Model) -> Message {
   Message { source, number: u64(number), event }
 }
 
+// Gives the desk and the model the same message, or now and then restarts a source on both.
+fn Market.step(edit self, edit desk: Desk, edit model: Model) {
+  if @rng.below(100) == 0 {
+    source = @rng.below(@numbers.size)
+    @numbers[source] = 0
+    desk.reset_source(source)
+    model.reset_source(source)
+    return
+  }
+
+  message = @message(model)
+  expect desk.receive(message) == model.receive(message)
+}
+
 test "after each message, every ladder is the top of a plain sort" (seed: u32) {
   var market = Market(seed)
   var desk = Desk(market.routes, market.numbers.size), model = Model { routes: market.routes }
   for _ in 0..300 {
-    message = market.message(model)
-    expect desk.receive(message) == model.receive(message)
+    market.step(edit desk, edit model)
     for source in 0..desk.source_count() {
       expect desk.is_excluded(source) == model.excluded.has(source)
     }
@@ -71,10 +84,7 @@ test "a screen that applies the changes stays right, and is sent nothing that it
   var market = Market(seed), screen = Map<(Int, Side, Int), Row>()
   var desk = Desk(market.routes, market.numbers.size), model = Model { routes: market.routes }
   for _ in 0..80 {
-    for _ in 0..market.rarely(4, [0, 3, 20], 1) {
-      message = market.message(model)
-      expect desk.receive(message) == model.receive(message)
-    }
+    for _ in 0..market.rarely(4, [0, 3, 20], 1) { market.step(edit desk, edit model) }
 
     var seen = Set<(Int, Side, Int)>()
     for change in desk.take_changes() {
