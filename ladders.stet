@@ -19,6 +19,9 @@ pub const max_price = 2_147_483_646
 // The most tonnage in one quote. A row's total can be far higher.
 pub const max_tonnes = 4_294_967_295
 
+// How many messages `receive_all` loads the memory for at once.
+const lookahead = 32
+
 // The highest bid is the best one, and so is the lowest offer.
 pub type Side = bid | offer
 
@@ -125,6 +128,21 @@ pub simd fn Desk.receive(edit self, message: Message) -> Outcome {
   :applied
 }
 
+// Does the same as calling `receive` on each message in turn, and returns their outcomes. It's
+// faster, because it loads what several messages need from memory at once.
+pub simd fn Desk.receive_all(edit self, messages: [Message]) -> List<Outcome> {
+  require messages.all(message => 0 <= message.source < @source_count())
+
+  var outcomes = List<Outcome>()
+  outcomes.reserve(messages.size)
+  for group in messages.chunks(lookahead) {
+    @prefetch(group)
+    for message in group { outcomes.push(@receive(message)) }
+  }
+
+  outcomes
+}
+
 // Call this when a source disconnects, or starts its numbers again. Its quotes are left out until
 // it resends everything, and that message can have any number.
 pub fn Desk.reset_source(edit self, source: Int) {
@@ -162,6 +180,37 @@ pub simd fn Desk.take_changes_into(edit self, edit changes: List<Change>) {
   }
 
   @touched.clear()
+}
+
+// Starts loading the books that the messages are likely to edit. Each loop's loads are independent,
+// so the processor can wait for them together.
+inline fn Desk.prefetch(self, messages: [Message]) {
+  require messages.size <= lookahead
+
+  var wanted = [(Size(0), Size(0)); 2 * lookahead], count = 0
+  for message in messages {
+    id = match message.event {
+      :quote(quote) => {
+        if 0 <= quote.route < @route_count() {
+          wanted[count] = (book_of(quote.route, quote.side), message.source)
+          count += 1
+        }
+
+        quote.id
+      }
+      :withdrawal(id) => id
+      :resend(_) | :heartbeat => continue
+    }
+
+    if @sources[message.source].quotes.get(id) is some(placed) {
+      wanted[count] = (placed.book, message.source)
+      count += 1
+    }
+  }
+
+  for (book, _) in wanted[..count] { @books.prefetch(book) }
+  for (book, source) in wanted[..count] { @books[book].prefetch(source) }
+  for (book, source) in wanted[..count] { @books[book].prefetch_reserve(source) }
 }
 
 // Every edit to a book goes through here, so that none is missing from the next report.

@@ -73,10 +73,13 @@ fn play(edit desk: Desk, messages: [Message], batch: Int) -> F64 {
   var changes = List<Change>()
   start = Clock.monotonic()
   for group in messages.chunks(batch) {
-    for message in group {
-      if desk.receive(message) != :applied { panic("the feed has no gaps") }
+    is_applied = if batch == 1 {
+      desk.receive(group[0]) == :applied
+    } else {
+      desk.receive_all(group).all(outcome => outcome == :applied)
     }
 
+    if not is_applied { panic("the feed has no gaps") }
     changes.clear()
     desk.take_changes_into(edit changes)
   }

@@ -36,6 +36,12 @@ pub inline fn Book.subtract(edit self, source: Size, key: SortKey, tonnes: Int) 
   if @merged.tonnes[at] == 0 { @merge_sources() }
 }
 
+// Starts loading a source's ladder into the cache.
+pub inline fn Book.prefetch(self, source: Size) { @sources.prefetch(source) }
+
+// Starts loading its reserve, which has to wait for the ladder if that hasn't arrived.
+pub inline fn Book.prefetch_reserve(self, source: Size) { @sources[source].prefetch_reserve() }
+
 // Drops all of a source's prices.
 pub fn Book.clear(edit self, source: Size) {
   if @sources[source].is_empty() { return }

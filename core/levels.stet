@@ -11,6 +11,8 @@ pub fn Levels.new() -> Levels { Levels {} }
 
 pub fn Levels.is_empty(self) -> Bool { @top.keys[0] == vacant }
 
+pub inline fn Levels.prefetch_reserve(self) { @reserve.prefetch() }
+
 pub inline fn Levels.add(edit self, key: SortKey, tonnes: Int) {
   at = @top.place_of(key) else return @reserve.add(key, tonnes)
   if @top.keys[at] == key {

@@ -52,6 +52,10 @@ pub inline fn Reserve.pop_best(edit self) -> Level? {
   @near.pop()
 }
 
+pub inline fn Reserve.prefetch(self) {
+  for at in 0..@near.size by 4 { @near.prefetch(at) }  // Four levels fill a cache line.
+}
+
 // Counting reads the whole list, but unlike a search, its loads don't wait for one another.
 inline fn Reserve.count_worse(self, key: SortKey) -> Size { @near.count(level => level.key > key) }
 

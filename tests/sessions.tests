@@ -1,6 +1,6 @@
 // Plays random trading sessions on a desk and on the plain model, and compares them.
 
-import ladders { Desk, Event, Message, Quote, Row, Side, max_price, max_tonnes }
+import ladders { Desk, Event, Message, Outcome, Quote, Row, Side, max_price, max_tonnes }
 import random
 import ./model { Model }
 
@@ -102,5 +102,22 @@ test "a screen that applies the changes stays right, and is sent nothing that it
     }
 
     expect screen == expected
+  }
+}
+
+test "a batch has the effect of its messages one at a time" (seed: u32) {
+  var market = Market(seed)
+  var desk = Desk(market.routes, market.numbers.size), model = Model { routes: market.routes }
+  for size in [0, 1, 31, 32, 33, 100] {
+    var batch = List<Message>(), outcomes = List<Outcome>()
+    for at in 0..size {
+      batch.push(market.message(model))
+      outcomes.push(model.receive(batch[at]))
+    }
+
+    expect desk.receive_all(batch) == outcomes
+    for route in 0..market.routes {
+      for side in Side.all { expect desk.ladder(route, side) == model.ladder(route, side) }
+    }
   }
 }
