@@ -3,7 +3,7 @@
 // A price among the best eight overall is among the best eight of each source that quotes it. So
 // the merged ladder is worked out from the sources' ladders alone, and never from their reserves.
 
-import ./ladder { Ladder, SortKey, depth, vacant }
+import ./ladder { Ladder, Lane, SortKey, depth, vacant }
 import ./levels { Levels }
 import ./merge { add_matching, merge_keys }
 
@@ -33,7 +33,25 @@ pub inline fn Book.subtract(edit self, source: Size, key: SortKey, tonnes: Int) 
   at = @merged.place_of(key) else return
   @is_touched = true
   @merged.tonnes[at] -= tonnes
-  if @merged.tonnes[at] == 0 { @merge_sources() }
+  if @merged.tonnes[at] == 0 { @promote(at) }
+}
+
+// Closes a row that has emptied, and fills the last place with the best price that wasn't shown.
+// Only that one row is unknown, so this is quicker than merging the sources again.
+inline fn Book.promote(edit self, emptied: Lane) {
+  var key = vacant, tonnes = 0
+  if SortKey.of(@merged.keys[depth - 1]) is some(last_shown) {
+    for levels in @sources {
+      at = levels.top.place_of(last_shown + 1) else panic("only seven prices are better")
+      next = levels.top.keys[at]
+
+      // A better price starts the total again, and an equal one adds to it. This needs no branch.
+      tonnes = tonnes * Int(key <= next) + levels.top.tonnes[at] * Int(next <= key)
+      key = min(key, next)
+    }
+  }
+
+  @merged.close(emptied, key, tonnes)
 }
 
 // Starts loading a source's ladder into the cache.

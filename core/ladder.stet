@@ -24,7 +24,7 @@ pub spec fn are_in_order(keys: Keys) -> Bool {
 }
 
 // Returns the row where a key is or would go, or none if every row is better.
-pub inline fn Ladder.place_of(self, key: SortKey) -> Lane? {
+pub inline fn Ladder.place_of(self, key: i32) -> Lane? {
   claim if are_in_order(@keys) {
     every k in 0..depth { (@keys[k] < key) == (k < (result else depth)) }
   }
