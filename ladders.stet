@@ -8,6 +8,7 @@ pub module
 import masks
 import ./core/book { Book }
 import ./core/ladder as rows { SortKey }
+import ./core/levels { Levels }
 import ./core/sequence { Sequence }
 
 // The number of rows in a ladder.
@@ -237,9 +238,26 @@ inline fn Desk.withdraw(edit self, source: Size, id: u64) {
   @edit_book(placed.book, (edit book) => book.subtract(source, placed.key, placed.tonnes))
 }
 
+// Builds the source's ladders on their own, and then merges each with the other sources' just once.
 simd fn Desk.replace_quotes(edit self, source: Size, quotes: [Quote]) fails Reason {
-  @drop_quotes(source)
-  for quote in quotes { @put(source, quote) }
+  var placements = Map<u64, Placement>()
+  placements.reserve(quotes.size)
+  for quote in quotes {
+    placed = placement_of(quote, @route_count())
+    if placed.tonnes == 0 {
+      placements.swap_remove(quote.id)
+    } else {
+      placements[quote.id] = placed
+    }
+  }
+
+  var by_book = List.filled(@books.size, Levels())
+  for _, placed in placements { by_book[placed.book].add(placed.key, placed.tonnes) }
+  for index, edit levels in by_book {
+    @edit_book(index, (edit book) => book.replace(source, replace(edit levels, Levels())))
+  }
+
+  @sources[source].quotes = placements
 }
 
 fn Desk.exclude(edit self, source: Size, reason: Reason) -> Outcome {
@@ -250,7 +268,9 @@ fn Desk.exclude(edit self, source: Size, reason: Reason) -> Outcome {
 
 fn Desk.drop_quotes(edit self, source: Size) {
   @sources[source].quotes.clear()
-  for index in 0..@books.size { @edit_book(index, (edit book) => book.clear(source)) }
+  for index in 0..@books.size {
+    @edit_book(index, (edit book) => book.replace(source, Levels()))
+  }
 }
 
 fn placement_of(quote: Quote, route_count: Size) -> Placement fails Reason {

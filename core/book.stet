@@ -60,10 +60,10 @@ pub inline fn Book.prefetch(self, source: Size) { @sources.prefetch(source) }
 // Starts loading its reserve, which has to wait for the ladder if that hasn't arrived.
 pub inline fn Book.prefetch_reserve(self, source: Size) { @sources[source].prefetch_reserve() }
 
-// Drops all of a source's prices.
-pub fn Book.clear(edit self, source: Size) {
-  if @sources[source].is_empty() { return }
-  @sources[source] = Levels()
+// Replaces all of a source's prices.
+pub fn Book.replace(edit self, source: Size, take levels: Levels) {
+  if levels.is_empty() and @sources[source].is_empty() { return }
+  @sources[source] = levels
   @is_touched = true
   @merge_sources()
 }

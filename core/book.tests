@@ -5,7 +5,7 @@ test "sources that quote one price share a row" {
   book.add(2, 10, 4)
   expect book.merged.keys[..3] == [10, 20, vacant] and book.merged.tonnes[..3] == [4, 3, 0]
 
-  book.clear(1)
+  book.replace(1, Levels())
   expect book.merged.keys[..3] == [10, 20, vacant] and book.merged.tonnes[..3] == [4, 1, 0]
 }
 
