@@ -109,6 +109,19 @@ pub fn Desk.ladder(self, route: Int, side: Side) -> List<Row> {
 pub simd fn Desk.receive(edit self, message: Message) -> Outcome {
   require 0 <= message.source < @source_count()
 
+  spec before = old @sources[message.source].sequence
+  spec is_old = before.highest is some(highest) and message.number <= highest
+  spec is_next = message.number == (before.highest else 0) + 1
+
+  // A repeated or late message changes nothing at all.
+  claim (result == :stale) == is_old
+  claim if is_old { identical(self, old self) }
+
+  // After a gap, nothing but a resend is applied.
+  claim if not is_old and message.event is not :resend(_) and (before.is_excluded or not is_next) {
+    result != :applied and @is_excluded(message.source)
+  }
+
   source = message.source
   match @sources[source].sequence.admit(message.number, message.event is :resend(_)) {
     :apply => {}
@@ -274,6 +287,15 @@ fn Desk.drop_quotes(edit self, source: Size) {
 }
 
 fn placement_of(quote: Quote, route_count: Size) -> Placement fails Reason {
+  claim succeeds
+    == (0 <= quote.route < route_count
+      and -max_price <= quote.price <= max_price
+      and 0 <= quote.tonnes <= max_tonnes)
+  claim if succeeds {
+    result.tonnes == quote.tonnes
+      and result.key == if quote.side == :bid { -quote.price } else { quote.price }
+  }
+
   if not 0 <= quote.route < route_count { fail :unknown_route(quote) }
   if not -max_price <= quote.price <= max_price { fail :bad_price(quote) }
   if not 0 <= quote.tonnes <= max_tonnes { fail :bad_tonnes(quote) }

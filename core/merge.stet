@@ -1,12 +1,22 @@
 // Merges ladders with a fixed network of comparisons, which has no branches.
 
-import ./ladder { Keys, Ladder, depth, vacant }
+import ./ladder { Keys, Ladder, are_in_order, depth, vacant }
 
 // For each mask of lanes, the lanes that it has, lowest first, padded with `depth`.
 const lanes_by_mask: List<[u32; depth]> = List.filled_by(1 << depth, mask => lanes_of(mask))
 
+// The keys are in order, none is made up, and any that's left out is worse than them all.
+spec fn are_best_of(best: Keys, a: Keys, b: Keys) -> Bool {
+  are_in_order(best)
+    and best.all(key => key == vacant or a.has(key) or b.has(key))
+    and a.all(key => best.has(key) or key > best[depth - 1])
+    and b.all(key => best.has(key) or key > best[depth - 1])
+}
+
 // Returns the best eight keys that are in either row, each of them once.
 pub inline fn merge_keys(a: Keys, b: Keys) -> Keys {
+  tested claim if are_in_order(a) and are_in_order(b) { are_best_of(result, a, b) }
+
   fresh = without(b, a)
 
   // Pairing the best of one row with the worst of the other keeps the best eight of the sixteen.
