@@ -15,20 +15,28 @@ spec fn are_best_of(best: Keys, a: Keys, b: Keys) -> Bool {
 
 // Returns the best eight keys that are in either row, each of them once.
 pub inline fn merge_keys(a: Keys, b: Keys) -> Keys {
-  tested claim if are_in_order(a) and are_in_order(b) { are_best_of(result, a, b) }
+  claim if are_in_order(a) and are_in_order(b) { are_best_of(result, a, b) }
 
-  fresh = without(b, a)
-
-  // Pairing the best of one row with the worst of the other keeps the best eight of the sixteen.
-  // Those rise and then fall, so the three stages of a bitonic merge are enough to sort them.
-  var best = [vacant; depth]
-  for k in 0..depth { best[k] = fresh[depth - 1 - k] }
-  for k in 0..depth { best[k] = min(a[k], best[k]) }
-  exchange(exchange(exchange(best, 4), 2), 1)
+  merge_disjoint(a, pack(b, lanes_not_in(b, a)))
 }
 
 // Adds to each row of `total` the tonnage that `part` has at the same key.
 pub inline fn add_matching(edit total: Ladder, part: Ladder) {
+  claim total.keys == old total.keys
+  claim if are_in_order(part.keys) {
+    every k in 0..depth {
+      every j in 0..depth {
+        if total.keys[k] == part.keys[j] and part.keys[j] != vacant {
+          total.tonnes[k] == (old total.tonnes)[k] + part.tonnes[j]
+        }
+      }
+    }
+  }
+
+  claim every k in 0..depth {
+    part.keys.has(total.keys[k]) or total.tonnes[k] == (old total.tonnes)[k]
+  }
+
   var matched = [0; depth]
   for j in 0..depth {
     // A key is in `part` only once, and vacant rows hold 0, so `|` selects the one that matches.
@@ -38,6 +46,20 @@ pub inline fn add_matching(edit total: Ladder, part: Ladder) {
   }
 
   for k in 0..depth { total.tonnes[k] += matched[k] }
+}
+
+// Merges two rows that have no key in common.
+inline fn merge_disjoint(a: Keys, b: Keys) -> Keys {
+  claim if are_in_order(a) and are_in_order(b) and a.all(key => key == vacant or not b.has(key)) {
+    are_best_of(result, a, b)
+  }
+
+  // Pairing the best of one row with the worst of the other keeps the best eight of the sixteen.
+  // Those rise and then fall, so the three stages of a bitonic merge are enough to sort them.
+  var best = [vacant; depth]
+  for k in 0..depth { best[k] = b[depth - 1 - k] }
+  for k in 0..depth { best[k] = min(a[k], best[k]) }
+  exchange(exchange(exchange(best, 4), 2), 1)
 }
 
 // One stage of the network. It compares lanes `distance` apart, and puts the lower key first.
@@ -53,20 +75,40 @@ inline fn exchange(keys: Keys, distance: Int) -> Keys {
   other
 }
 
-// Returns the keys that aren't in `unwanted`, moved together to close the gaps.
-inline fn without(keys: Keys, unwanted: Keys) -> Keys {
-  var matches = [u32(0); depth], kept: u32 = 0
+// Returns a mask with a bit for each of the keys that isn't in `others`.
+inline fn lanes_not_in(keys: Keys, others: Keys) -> u32 {
+  claim result < 1 << depth
+  claim every k in 0..depth { has_bit(result, k) == not others.has(keys[k]) }
+
+  var matches = [u32(0); depth], mask: u32 = 0
   for j in 0..depth {
+    invariant every k in 0..depth { (matches[k] != 0) == others[..j].has(keys[k]) }
+
     for k in 0..depth {
-      matches[k] |= if keys[k] == unwanted[j] { 0xffff_ffff } else { 0 }
+      matches[k] |= if keys[k] == others[j] { 0xffff_ffff } else { 0 }
     }
   }
 
   for k in 0..depth {
-    kept |= if matches[k] == 0 { u32(1) << k } else { 0 }
+    mask |= if matches[k] == 0 { u32(1) << k } else { 0 }
   }
 
-  lanes = lanes_by_mask[kept]
+  mask
+}
+
+// Returns the keys that the mask picks, moved together by one shuffle.
+inline fn pack(keys: Keys, mask: u32) -> Keys {
+  require mask < 1 << depth
+  claim if are_in_order(keys) { are_in_order(result) }
+  claim result.all(
+    key => key == vacant or any k in 0..depth { has_bit(mask, k) and keys[k] == key }
+  )
+  claim every k in 0..depth {
+    if has_bit(mask, k) { result.has(keys[k]) }
+  }
+
+  lanes = lanes_by_mask[mask]
+  prove lists_lanes(lanes, mask) by { cases mask }
   var packed = [vacant; depth]
   for k in 0..depth { packed[k] = keys[Int(lanes[k] % depth)] }
   for k in 0..depth {
@@ -74,6 +116,14 @@ inline fn without(keys: Keys, unwanted: Keys) -> Keys {
   }
 
   packed
+}
+
+spec fn lists_lanes(lanes: [u32; depth], mask: u32) -> Bool {
+  (every k in 1..depth { lanes[k - 1] < lanes[k] or lanes[k] == depth })
+    and lanes.all(lane => lane == depth or (lane < depth and has_bit(mask, lane)))
+    and every k in 0..depth {
+      if has_bit(mask, k) { lanes.has(u32(k)) }
+    }
 }
 
 fn lanes_of(mask: Int) -> [u32; depth] {
