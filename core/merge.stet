@@ -108,7 +108,7 @@ inline fn pack(keys: Keys, mask: u32) -> Keys {
   }
 
   lanes = lanes_by_mask[mask]
-  prove lists_lanes(lanes, mask) by { cases mask }
+  prove lists_lanes(lanes, mask)
   var packed = [vacant; depth]
   for k in 0..depth { packed[k] = keys[Int(lanes[k] % depth)] }
   for k in 0..depth {
