@@ -6,7 +6,7 @@ import random
 const message_count = 2_000_000
 
 // Each source has up to `quotes` quotes on each side of each route, among `prices` prices.
-data Market { routes: Int, sources: Int, quotes: Int, prices: Int }
+pub data Market { routes: Int, sources: Int, quotes: Int, prices: Int }
 
 data Feed { opening: List<Message>, updates: List<Message>, closing: List<List<Quote>> }
 
@@ -87,7 +87,7 @@ fn play(edit desk: Desk, messages: [Message], batch: Int) -> F64 {
   (Clock.monotonic() - start).float_seconds() / F64(messages.size)
 }
 
-fn measure(market: Market) {
+pub fn measure(market: Market) {
   feed = make_feed(market)
   var line = "{market.routes} routes, {market.sources} sources, {market.quotes} quotes a side:"
   for batch in [1, 100] {
