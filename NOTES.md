@@ -13,3 +13,14 @@
 4. Once a source has missed a message, none of its quotes is shown until it has resent everything.
 5. A repeated or late message never changes a ladder.
 6. A screen that applies the reported changes matches the ladders, and is never sent a row that it already has.
+
+## Other rules
+- New and changed quotes are the same event. A change may move a quote to another side or route.
+- A quote for 0 tonnes withdraws the quote with its id.
+- Withdrawing an unknown id does nothing, and doesn't exclude the source.
+- If a resend has an id twice, the later quote counts.
+- A source that's in good standing may resend too, and a resend may skip numbers.
+- A source whose first message isn't number 1 or a resend is excluded.
+- A resend with one bad quote is refused whole, and its source is excluded.
+- Bids and offers are never matched, so a route's best bid may be above its best offer.
+- Changes come grouped by ladder, with the best row first.

@@ -1,2 +1,61 @@
 # ladders
-Keeps the best bids and offers for each shipping route, from the quotes of several sources.
+Keeps the best eight bids and offers for each shipping route, with the total tonnage at each price, from the changing quotes of several sources. It tells you which visible rows changed. A source that skips a message number is left out until it resends everything.
+
+Add it to your project with `stet add PATH/TO/THIS/FOLDER freight/ladders`, and then:
+
+```stet
+import freight/ladders { Desk, Message, Quote }
+
+fn main() {
+  var desk = Desk(routes: 300, sources: 2)
+  quote = Quote { id: 1, route: 7, side: :bid, price: 2410, tonnes: 170_000 }
+  for source in 0..2 {
+    outcome = desk.receive(Message { source, number: 1, event: :quote(quote) })
+    if outcome is :excluded(reason) { Console.print("ask source {source} to resend: {reason}") }
+  }
+
+  for change in desk.take_changes() {
+    shown = if change.row is some(row) { "{row.tonnes} t at {row.price}" } else { "empty" }
+    Console.print("route {change.route}, {change.side.name} row {change.position}: {shown}")
+  }
+}
+```
+
+That prints `route 7, bid row 0: 340000 t at 2410`. demo/main.stet is a longer session, with a lost message. Build it with `stet build demo/main.stet -o tmp/demo`.
+
+| Call | What it does |
+|-|-|
+| `Desk(routes, sources)` | Makes empty ladders. Routes and sources are numbered from 0. |
+| `receive(message)` | Applies a `:quote` (new or changed), a `:withdrawal`, a `:resend` of all the source's quotes, or a `:heartbeat`. Returns `:applied`, `:stale`, `:excluded(reason)` or `:awaiting_resend`. |
+| `receive_all(messages)` | The same for a batch, and faster in a large market. |
+| `take_changes()` | Returns the rows that differ since the last call. `take_changes_into` reuses your list. |
+| `ladder(route, side)` | Returns the visible rows, best first. |
+| `is_excluded(source)` | Says whether the source has to resend. |
+| `reset_source(source)` | For a disconnect or a restart. Excludes the source, and forgets its message numbers. |
+
+Each source numbers its messages from 1. Prices are whole numbers within ±2,147,483,646, and a quote has up to 4,294,967,295 tonnes. A quote outside those limits, or for a route that the desk doesn't have, excludes its source as a gap would. So if you only follow some routes, pass the other quotes on as withdrawals of their ids, and leave them out of resends.
+
+## How it works
+Each source has an eight-row ladder for each side of each route, with its deeper prices in a sorted reserve. A message edits that ladder and the combined one, with vector shuffles that open or close a place. When a source drops out or resends, a bitonic network merges the sources' ladders again. The code for all that is in core/.
+
+These are the times from bench/main.stet, on one core of a shared 2 GHz Xeon with AVX2. Each message goes to a random route, and the times include taking the changes.
+
+| Routes | Sources | Live quotes, at most | A message, singly | In batches of 100 | One source's resend |
+|-:|-:|-:|-:|-:|-:|
+| 500 | 6 | 24,000 | 150 ns | 150 ns | 0.5 ms |
+| 500 | 6 | 150,000 | 340 ns | 230 ns | 1.6 ms |
+| 900 | 12 | 1,080,000 | 800 ns | 400 ns | 8 ms |
+| 1 | 2 | 1,000,000 | 2,400 ns | 2,200 ns | 470 ms |
+
+## What's proved
+- `receive` calls a message stale exactly when its number is no higher than the highest recorded for its source, and then changes nothing.
+- A message that skips a number leaves its source marked as excluded, unless it's a resend. While a source is so marked, `receive` applies none of its messages but a resend.
+- In a sorted ladder, the search finds a price's right place. Opening or closing a place moves the other rows intact.
+- Given two sorted rows of prices, the merge network returns the best eight, in order and once each. A source's tonnage is added to the row with the same price, and to no row whose price it lacks.
+- The range check accepts exactly the quotes within the limits above.
+- Comparing two ladders marks exactly the rows that differ.
+
+## What's only tested
+That those parts add up to the right ladders is tested, on random sessions against a plain sort of all live quotes (tests/model.tests), and on two million messages over 500 routes (test/full_size.stet). That covers the order and totals of the rows, promotion from reserve, taking an excluded source's quotes off the ladders, resends, batches and the list of changes.
+
+Totals are 64-bit, and are checked at run time, so they never wrap. Passing a source that the desk doesn't have panics, and so does asking for the ladder of an unknown route.
