@@ -7,8 +7,7 @@ pub module
 
 import masks
 import ./core/book { Book }
-import ./core/ladder as rows { SortKey }
-import ./core/levels { Levels }
+import ./core/ladder as rows { Ladder, SortKey }
 import ./core/sequence { Sequence }
 
 // The number of rows in a ladder.
@@ -76,7 +75,7 @@ pub type Desk {
 
 pub fn Desk.new(routes: Size, sources: Size) -> Desk {
   Desk {
-    books: List.filled(2 * routes, Book(sources)),
+    books: List.filled(2 * routes, Book()),
     sources: List.filled(sources, Source { sequence: Sequence(), quotes: Map() }),
   }
 }
@@ -96,10 +95,10 @@ pub fn Desk.is_excluded(self, source: Int) -> Bool {
 pub fn Desk.ladder(self, route: Int, side: Side) -> List<Row> {
   require 0 <= route < @route_count()
 
-  merged = @books[book_of(route, side)].merged
+  top = @books[book_of(route, side)].top
   var ladder = List<Row>()
   for at in 0..depth {
-    if row_at(merged, at, side) is some(row) { ladder.push(row) }
+    if row_at(top, at, side) is some(row) { ladder.push(row) }
   }
 
   ladder
@@ -114,11 +113,13 @@ pub simd fn Desk.receive(edit self, message: Message) -> Outcome {
   spec is_next = message.number == (before.highest else 0) + 1
 
   // A repeated or late message changes nothing at all.
-  claim (result == :stale) == is_old
-  claim if is_old { identical(self, old self) }
+  tested claim (result == :stale) == is_old
+  tested claim if is_old { identical(self, old self) }
 
   // After a gap, nothing but a resend is applied.
-  claim if not is_old and message.event is not :resend(_) and (before.is_excluded or not is_next) {
+  tested claim if not is_old
+      and message.event is not :resend(_)
+      and (before.is_excluded or not is_next) {
     result != :applied and @is_excluded(message.source)
   }
 
@@ -163,7 +164,7 @@ pub fn Desk.reset_source(edit self, source: Int) {
   require 0 <= source < @source_count()
 
   @sources[source].sequence.reset()
-  @drop_quotes(source)
+  @swap_quotes(source, Map())
 }
 
 // Returns the rows that differ from what they were at the last call. At first all rows are empty.
@@ -186,7 +187,7 @@ pub simd fn Desk.take_changes_into(edit self, edit changes: List<Change>) {
         route: index / 2,
         side,
         position,
-        row: row_at(book.merged, position, side),
+        row: row_at(book.top, position, side),
       })
 
       changed = masks.clear_first_set_bit(changed)
@@ -196,35 +197,18 @@ pub simd fn Desk.take_changes_into(edit self, edit changes: List<Change>) {
   @touched.clear()
 }
 
-// Starts loading the books that the messages are likely to edit. Each loop's loads are independent,
-// so the processor can wait for them together.
+// Starts loading the books that the messages are likely to edit. These loads are independent, so
+// the processor can wait for them together.
 inline fn Desk.prefetch(self, messages: [Message]) {
-  require messages.size <= lookahead
-
-  var wanted = [(Size(0), Size(0)); 2 * lookahead], count = 0
   for message in messages {
     id = match message.event {
-      :quote(quote) => {
-        if 0 <= quote.route < @route_count() {
-          wanted[count] = (book_of(quote.route, quote.side), message.source)
-          count += 1
-        }
-
-        quote.id
-      }
+      :quote(quote) => quote.id
       :withdrawal(id) => id
       :resend(_) | :heartbeat => continue
     }
 
-    if @sources[message.source].quotes.get(id) is some(placed) {
-      wanted[count] = (placed.book, message.source)
-      count += 1
-    }
+    if @sources[message.source].quotes.get(id) is some(placed) { @books.prefetch(placed.book) }
   }
-
-  for (book, _) in wanted[..count] { @books.prefetch(book) }
-  for (book, source) in wanted[..count] { @books[book].prefetch(source) }
-  for (book, source) in wanted[..count] { @books[book].prefetch_reserve(source) }
 }
 
 // Every edit to a book goes through here, so that none is missing from the next report.
@@ -240,18 +224,17 @@ inline fn Desk.put(edit self, source: Size, quote: Quote) fails Reason {
   if placed.tonnes == 0 { return @withdraw(source, quote.id) }
 
   // Adding comes first, so that no row closes and opens again when only the tonnage changes.
-  @edit_book(placed.book, (edit book) => book.add(source, placed.key, placed.tonnes))
+  @edit_book(placed.book, (edit book) => book.add(placed.key, placed.tonnes))
   if @sources[source].quotes.put(quote.id, placed) is some(replaced) {
-    @edit_book(replaced.book, (edit book) => book.subtract(source, replaced.key, replaced.tonnes))
+    @edit_book(replaced.book, (edit book) => book.subtract(replaced.key, replaced.tonnes))
   }
 }
 
 inline fn Desk.withdraw(edit self, source: Size, id: u64) {
   placed = @sources[source].quotes.swap_remove(id) else return
-  @edit_book(placed.book, (edit book) => book.subtract(source, placed.key, placed.tonnes))
+  @edit_book(placed.book, (edit book) => book.subtract(placed.key, placed.tonnes))
 }
 
-// Builds the source's ladders on their own, and then merges each with the other sources' just once.
 simd fn Desk.replace_quotes(edit self, source: Size, quotes: [Quote]) fails Reason {
   var placements = Map<u64, Placement>()
   placements.reserve(quotes.size)
@@ -264,26 +247,39 @@ simd fn Desk.replace_quotes(edit self, source: Size, quotes: [Quote]) fails Reas
     }
   }
 
-  var by_book = List.filled(@books.size, Levels())
-  for _, placed in placements { by_book[placed.book].add(placed.key, placed.tonnes) }
-  for index, edit levels in by_book {
-    @edit_book(index, (edit book) => book.replace(source, replace(edit levels, Levels())))
+  @swap_quotes(source, placements)
+}
+
+// Takes the source's quotes out of the books, and puts these in. It builds the source's ladders on
+// their own, and then merges each with the other sources' just once.
+simd fn Desk.swap_quotes(edit self, source: Size, take incoming: Map<u64, Placement>) {
+  var is_affected = List.filled(@books.size, false)
+  for _, placed in @sources[source].quotes { is_affected[placed.book] = true }
+  for _, placed in incoming { is_affected[placed.book] = true }
+  for index in 0..@books.size {
+    if is_affected[index] { @edit_book(index, (edit book) => book.touch()) }
   }
 
-  @sources[source].quotes = placements
+  for _, placed in @sources[source].quotes {
+    @books[placed.book].subtract(placed.key, placed.tonnes)
+  }
+
+  var staged = List.filled(@books.size, Ladder {})
+  for _, placed in incoming {
+    @books[placed.book].stage(edit staged[placed.book], placed.key, placed.tonnes)
+  }
+
+  for index, ladder in staged {
+    if ladder.keys[0] != rows.vacant { @books[index].merge(ladder) }
+  }
+
+  @sources[source].quotes = incoming
 }
 
 fn Desk.exclude(edit self, source: Size, reason: Reason) -> Outcome {
   @sources[source].sequence.exclude()
-  @drop_quotes(source)
+  @swap_quotes(source, Map())
   :excluded(reason)
-}
-
-fn Desk.drop_quotes(edit self, source: Size) {
-  @sources[source].quotes.clear()
-  for index in 0..@books.size {
-    @edit_book(index, (edit book) => book.replace(source, Levels()))
-  }
 }
 
 fn placement_of(quote: Quote, route_count: Size) -> Placement fails Reason {
@@ -307,7 +303,7 @@ fn placement_of(quote: Quote, route_count: Size) -> Placement fails Reason {
   }
 }
 
-fn row_at(ladder: rows.Ladder, at: rows.Lane, side: Side) -> Row? {
+fn row_at(ladder: Ladder, at: rows.Lane, side: Side) -> Row? {
   key = try SortKey.of(ladder.keys[at])
   Row { price: Int(key) * sign_of(side), tonnes: ladder.tonnes[at] }
 }

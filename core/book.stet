@@ -1,86 +1,87 @@
-// One side of one route: each source's prices, and the ladder that they make together.
-//
-// A price among the best eight overall is among the best eight of each source that quotes it. So
-// the merged ladder is worked out from the sources' ladders alone, and never from their reserves.
+// One side of one route: the total tonnage that all sources quote at each price. The best eight
+// prices are in a ladder, and the rest wait in reserve.
 
 import ./ladder { Ladder, Lane, SortKey, depth, vacant }
-import ./levels { Levels }
 import ./merge { add_matching, merge_keys }
+import ./reserve { Reserve }
 
+// The reserve is empty unless `top` is full, and all of its keys come after those in `top`.
 pub type Book {
-  pub readonly merged: Ladder = Ladder {},
-  reported: Ladder = Ladder {},           // What `merged` was at the last report.
-  pub readonly is_touched: Bool = false,  // Whether `merged` has been edited since then.
-  sources: List<Levels>,
+  pub readonly top: Ladder = Ladder {},
+  reported: Ladder = Ladder {},           // What `top` was at the last report.
+  pub readonly is_touched: Bool = false,  // Whether `top` may have been edited since then.
+  reserve: Reserve = Reserve(),
 }
 
-pub fn Book.new(source_count: Size) -> Book {
-  Book { sources: List.filled(source_count, Levels()) }
+pub fn Book.new() -> Book { Book {} }
+
+pub inline fn Book.touch(edit self) { @is_touched = true }
+
+pub inline fn Book.add(edit self, key: SortKey, tonnes: Int) {
+  at = @top.place_of(key) else return @reserve.add(key, tonnes)
+  @touch()
+  add_row(edit @top, at, key, tonnes, edit @reserve)
 }
 
-pub inline fn Book.add(edit self, source: Size, key: SortKey, tonnes: Int) {
-  @sources[source].add(key, tonnes)
-  at = @merged.place_of(key) else return
-  @is_touched = true
+// Takes away tonnage that was added before.
+pub inline fn Book.subtract(edit self, key: SortKey, tonnes: Int) {
+  at = @top.place_of(key) else return @reserve.subtract(key, tonnes)
+  @touch()
+  @top.tonnes[at] -= tonnes
+  if @top.tonnes[at] > 0 { return }
 
-  // If so good a price isn't in the ladder yet, then no other source quotes it.
-  if @merged.keys[at] == key { @merged.tonnes[at] += tonnes } else { @merged.open(at, key, tonnes) }
-}
-
-// Takes away tonnage that the source added before.
-pub inline fn Book.subtract(edit self, source: Size, key: SortKey, tonnes: Int) {
-  @sources[source].subtract(key, tonnes)
-  at = @merged.place_of(key) else return
-  @is_touched = true
-  @merged.tonnes[at] -= tonnes
-  if @merged.tonnes[at] == 0 { @promote(at) }
-}
-
-// Closes a row that has emptied, and fills the last place with the best price that wasn't shown.
-// Only that one row is unknown, so this is quicker than merging the sources again.
-inline fn Book.promote(edit self, emptied: Lane) {
-  var key = vacant, tonnes = 0
-  if SortKey.of(@merged.keys[depth - 1]) is some(last_shown) {
-    for levels in @sources {
-      at = levels.top.place_of(last_shown + 1) else panic("only seven prices are better")
-      next = levels.top.keys[at]
-
-      // A better price starts the total again, and an equal one adds to it. This needs no branch.
-      tonnes = tonnes * Int(key <= next) + levels.top.tonnes[at] * Int(next <= key)
-      key = min(key, next)
-    }
+  if @reserve.pop_best() is some(next) {
+    @top.close(at, next.key, next.tonnes)
+  } else {
+    @top.close(at, vacant, 0)
   }
-
-  @merged.close(emptied, key, tonnes)
 }
 
-// Starts loading a source's ladder into the cache.
-pub inline fn Book.prefetch(self, source: Size) { @sources.prefetch(source) }
+// Adds a quote from a source that's resending. If it might be shown, it goes in that source's own
+// ladder, which has to be passed to `merge` before the book is edited in any other way.
+pub inline fn Book.stage(edit self, edit staged: Ladder, key: SortKey, tonnes: Int) {
+  if key <= @top.keys[depth - 1] and staged.place_of(key) is some(at) {
+    add_row(edit staged, at, key, tonnes, edit @reserve)
+  } else {
+    @reserve.add(key, tonnes)
+  }
+}
 
-// Starts loading its reserve, which has to wait for the ladder if that hasn't arrived.
-pub inline fn Book.prefetch_reserve(self, source: Size) { @sources[source].prefetch_reserve() }
-
-// Replaces all of a source's prices.
-pub fn Book.replace(edit self, source: Size, take levels: Levels) {
-  if levels.is_empty() and @sources[source].is_empty() { return }
-  @sources[source] = levels
-  @is_touched = true
-  @merge_sources()
+// Merges a source's ladder with that of the other sources, and keeps what's left over in reserve.
+pub inline fn Book.merge(edit self, staged: Ladder) {
+  var merged = Ladder { keys: merge_keys(@top.keys, staged.keys) }
+  add_matching(edit merged, @top)
+  add_matching(edit merged, staged)
+  reserve_rows_after(merged.keys[depth - 1], @top, edit @reserve)
+  reserve_rows_after(merged.keys[depth - 1], staged, edit @reserve)
+  @top = merged
 }
 
 // Returns a mask of the rows that aren't what they were at the last call.
 pub inline fn Book.report(edit self) -> u32 {
-  changed = @merged.rows_unlike(@reported)
-  @reported = @merged
+  changed = @top.rows_unlike(@reported)
+  @reported = @top
   @is_touched = false
   changed
 }
 
-simd fn Book.merge_sources(edit self) {
-  var keys = [vacant; depth]
-  for levels in @sources { keys = merge_keys(keys, levels.top.keys) }
+// Adds tonnage at a key whose place is `at`. A row that's pushed off the ladder goes into reserve.
+inline fn add_row(edit ladder: Ladder, at: Lane, key: SortKey, tonnes: Int, edit reserve: Reserve) {
+  if ladder.keys[at] == key {
+    ladder.tonnes[at] += tonnes
+    return
+  }
 
-  var merged = Ladder { keys }
-  for levels in @sources { add_matching(edit merged, levels.top) }
-  @merged = merged
+  if SortKey.of(ladder.keys[depth - 1]) is some(last) {
+    reserve.add(last, ladder.tonnes[depth - 1])
+  }
+
+  ladder.open(at, key, tonnes)
+}
+
+inline fn reserve_rows_after(last_shown: i32, ladder: Ladder, edit reserve: Reserve) {
+  for at in reverse 0..depth {
+    if ladder.keys[at] <= last_shown { return }
+    if SortKey.of(ladder.keys[at]) is some(key) { reserve.add(key, ladder.tonnes[at]) }
+  }
 }

@@ -1,4 +1,4 @@
-// The prices that are too deep for a source's ladder.
+// The prices that are too deep for a ladder.
 //
 // Most reserves are short, and most of their traffic is at the best end. So the best prices are in
 // one flat list, and only the rest go in a tree, which keeps a very deep reserve from being slow.
@@ -30,12 +30,6 @@ pub inline fn Reserve.add(edit self, key: SortKey, tonnes: Int) {
   }
 }
 
-// Adds a level that's better than all the others.
-pub inline fn Reserve.push_best(edit self, level: Level) {
-  @near.push(level)
-  if @near.size > max_near { @spill() }
-}
-
 // Takes away tonnage that was added before.
 pub inline fn Reserve.subtract(edit self, key: SortKey, tonnes: Int) {
   at = @count_worse(key)
@@ -50,10 +44,6 @@ pub inline fn Reserve.subtract(edit self, key: SortKey, tonnes: Int) {
 pub inline fn Reserve.pop_best(edit self) -> Level? {
   if @near.is_empty() and @far is not none { @refill() }
   @near.pop()
-}
-
-pub inline fn Reserve.prefetch(self) {
-  for at in 0..@near.size by 4 { @near.prefetch(at) }  // Four levels fill a cache line.
 }
 
 // Counting reads the whole list, but unlike a search, its loads don't wait for one another.
