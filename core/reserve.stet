@@ -1,77 +1,132 @@
 // The prices that are too deep for a ladder.
 //
-// Most reserves are short, and most of their traffic is at the best end. So the best prices are in
-// one flat list, and only the rest go in a tree, which keeps a very deep reserve from being slow.
+// Most of them are just behind its last row. So those have a window with a cell for each price,
+// where an edit needs no search. The window follows the ladder as the market moves.
 
-import sorted { SortedMap }
-import ./ladder { SortKey }
+import hint
+import masks
+import ./ladder { SortKey, vacant }
+import ./sparse { Level, SparseLevels }
 
-const max_near = 64
+const width = 128
 
-pub data Level { key: SortKey, tonnes: Int }
+// The window starts this far before the ladder's last key, so that the ladder can wander as far
+// again either way before the window has to move.
+const margin = 16
 
-// Every key in `near` is better than every key in `far`.
+// How many cells are searched at once.
+const block = 16
+
+type Cells = [u32; width]
+
+// The total at a key is what its cell holds, if it has one, plus what `rest` holds.
 pub type Reserve {
-  near: List<Level> = [],  // The best is last, where it's cheapest to add and remove.
-  far: Box<SortedMap<SortKey, Int>>? = none,  // This is never an empty map.
+  first_key: Int = vacant,          // The key of the first cell.
+  cells: Box<Cells>? = none,        // A market whose prices are far apart never needs these.
+  rest: Box<SparseLevels>? = none,  // What's outside the window, or too much for a cell.
 }
 
 pub fn Reserve.new() -> Reserve { Reserve {} }
 
 pub inline fn Reserve.add(edit self, key: SortKey, tonnes: Int) {
-  at = @count_worse(key)
-  if at < @near.size and @near[at].key == key {
-    @near[at].tonnes += tonnes
-  } else if at == 0 and edit @far is some(far) {
-    far.get_or_insert(key, 0) += tonnes
+  at = key - @first_key
+  if 0 <= at < width and edit @cells is some(cells) and u32.of(cells[at] + tonnes) is some(total) {
+    cells[at] = total
   } else {
-    @near.insert(at, Level { key, tonnes })
-    if @near.size > max_near { @spill() }
+    @add_elsewhere(key, tonnes)
   }
 }
 
 // Takes away tonnage that was added before.
 pub inline fn Reserve.subtract(edit self, key: SortKey, tonnes: Int) {
-  at = @count_worse(key)
-  if at < @near.size and @near[at].key == key {
-    @near[at].tonnes -= tonnes
-    if @near[at].tonnes == 0 { @near.remove(at) }
+  at = key - @first_key
+  if 0 <= at < width and edit @cells is some(cells) and u32.of(cells[at] - tonnes) is some(total) {
+    cells[at] = total
   } else {
-    @subtract_far(key, tonnes)
+    @subtract_elsewhere(key, tonnes)
   }
 }
 
-pub inline fn Reserve.pop_best(edit self) -> Level? {
-  if @near.is_empty() and @far is not none { @refill() }
-  @near.pop()
-}
-
-// Counting reads the whole list, but unlike a search, its loads don't wait for one another.
-inline fn Reserve.count_worse(self, key: SortKey) -> Size { @near.count(level => level.key > key) }
-
-fn Reserve.subtract_far(edit self, key: SortKey, tonnes: Int) {
-  edit far = @far else panic("only what was added is subtracted")
-  edit left = far.get(key) else panic("only what was added is subtracted")
-  left -= tonnes
-  if left == 0 { _ = far.remove(key) }
-  if far.is_empty() { @far = none }
-}
-
-// Moves the worse half of the list to the tree.
-fn Reserve.spill(edit self) {
-  var far = @far.take() else Box.of(SortedMap<SortKey, Int>.new())
-  for level in @near[..max_near / 2] { _ = far.put(level.key, level.tonnes) }
-  @near.remove_range(0, max_near / 2)
-  @far = far
-}
-
-// Moves the best of the tree to the list, which has to be empty.
-fn Reserve.refill(edit self) {
-  edit far = @far else return
-  while @near.size < max_near / 2 and far.pop_first() is some(entry) {
-    @near.push(Level { key: entry.key, tonnes: entry.value })
+// Removes and returns the best level. No key in reserve may be as good as `last_shown`.
+pub inline fn Reserve.pop_best(edit self, last_shown: i32) -> Level? {
+  var best: Level? = none
+  if edit @cells is some(cells) and first_used(cells, last_shown - @first_key) is some(at) {
+    best = Level { key: SortKey(@first_key + at), tonnes: cells[at] }
+    cells[at] = 0
   }
 
-  @near.reverse()
-  if far.is_empty() { @far = none }
+  if @rest is none { best } else { @pop_best_with_rest(best) }
+}
+
+// Keeps the window just behind the ladder's last row.
+pub inline fn Reserve.follow(edit self, last_shown: i32) {
+  if not 0 <= last_shown - @first_key <= 2 * margin { @move_window(last_shown - margin) }
+}
+
+// Returns the first cell that has tonnage. Those before `from` have to be empty.
+inline fn first_used(cells: Cells, from: Int) -> Int? {
+  for start in max(from, 0)..width by block {
+    at = min(start, width - block)
+    used = masks.bitmask_x16(k => cells[at + k] != 0)
+    if used != 0 { return at + used.trailing_zeros() }
+  }
+
+  none
+}
+
+fn Reserve.add_elsewhere(edit self, key: SortKey, tonnes: Int) {
+  hint.no_inline()
+  if @cells is none and 0 <= key - @first_key < width {
+    @cells = Box.of([u32(0); width])
+    return @add(key, tonnes)
+  }
+
+  if @rest is none { @rest = Box.of(SparseLevels()) }
+  if edit @rest is some(rest) { rest.add(key, tonnes) }
+}
+
+fn Reserve.subtract_elsewhere(edit self, key: SortKey, tonnes: Int) {
+  hint.no_inline()
+  var owed = tonnes
+  at = key - @first_key
+  if 0 <= at < width and edit @cells is some(cells) { owed -= replace(edit cells[at], 0) }
+
+  edit rest = @rest else panic("only what was added is subtracted")
+  rest.subtract(key, owed)
+  if rest.is_empty() { @rest = none }
+}
+
+// Finishes `pop_best`, given the level that it took from the window.
+fn Reserve.pop_best_with_rest(edit self, from_window: Level?) -> Level? {
+  hint.no_inline()
+  best = @pop_rest_up_to(from_window?.key else vacant) else return from_window
+  other = from_window else return best
+  if other.key == best.key {
+    return Level { key: best.key, tonnes: best.tonnes + other.tonnes }
+  }
+
+  @add(other.key, other.tonnes)
+  best
+}
+
+fn Reserve.pop_rest_up_to(edit self, limit: Int) -> Level? {
+  edit rest = @rest else return none
+  best = rest.pop_up_to(limit)
+  if rest.is_empty() { @rest = none }
+  best
+}
+
+// Takes out all that the old window holds or the new one covers, and adds it again.
+fn Reserve.move_window(edit self, first_key: Int) {
+  hint.no_inline()
+  var moved = List<Level>()
+  if @cells.take() is some(cells) {
+    for at, tonnes in cells {
+      if tonnes != 0 { moved.push(Level { key: SortKey(@first_key + at), tonnes }) }
+    }
+  }
+
+  @first_key = first_key
+  while @pop_rest_up_to(first_key + width - 1) is some(level) { moved.push(level) }
+  for level in reverse moved { @add(level.key, level.tonnes) }
 }

@@ -1,16 +1,62 @@
-test "the list and the tree act as one reserve, whichever end it's emptied from" {
-  count = each(max_near, max_near + 1, 5 * max_near)
-  stride = each(1, count - 1, 7)
+import random
+
+test "a total that's too large for a cell stays exact" {
   var reserve = Reserve()
-  for _ in 0..2 {
-    for n in 0..count { reserve.add(i32(n * stride % count), 1) }
+  reserve.follow(0)
+  for _ in 0..3 { reserve.add(5, 3_000_000_000) }
+  reserve.add(5, 7)
+  reserve.add(6, 1)
+  taken = each(0, 7, 3_000_000_007, 4_000_000_000)
+  reserve.subtract(5, taken)
+  expect reserve.pop_best(0) == Level { key: 5, tonnes: 9_000_000_007 - taken }
+  expect reserve.pop_best(5) == Level { key: 6, tonnes: 1 }
+  expect reserve.pop_best(6) is none
+}
+
+test "a price is found in any cell, and just outside the window" {
+  var reserve = Reserve()
+  reserve.follow(0)
+  key = SortKey(each(1..=width))
+  reserve.add(key, 3)
+  expect (reserve.rest is none) == (key < width - margin)
+  expect reserve.pop_best(0) == Level { key, tonnes: 3 } and reserve.pop_best(key) is none
+}
+
+test "prices that the window comes to cover move into it" {
+  var reserve = Reserve()
+  reserve.follow(0)
+  reserve.add(1000, 3)
+  expect reserve.cells is none
+  reserve.follow(990)
+  expect reserve.rest is none and reserve.pop_best(990) == Level { key: 1000, tonnes: 3 }
+}
+
+test "levels come out in order with their totals, wherever the window goes" (seed: u32) {
+  var rng = random.new(seed), reserve = Reserve(), added = List<Level>()
+  spread = [10, 150, 600][rng.below(3)]
+  lowest = [-0x7fff_ffff, -100, vacant - 1 - spread][rng.below(3)]
+  for _ in 0..rng.below(600) {
+    match rng.below(10) {
+      0 => reserve.follow(i32(lowest + rng.below(spread)))
+      1 => {
+        best = added.map(level => level.key).min() else continue
+        total = added.filter(level => level.key == best).sum(level => level.tonnes)
+        expect reserve.pop_best(best - 1) == Level { key: best, tonnes: total }
+        added.retain(level => level.key != best)
+      }
+      2..=4 if not added.is_empty() => {
+        level = added.swap_remove(rng.below(added.size))
+        reserve.subtract(level.key, level.tonnes)
+      }
+      else => {
+        tonnes = [1, 2, 1 << 31, (1 << 32) - 1, 1 << 40][rng.below(5)]
+        level = Level { key: SortKey(lowest + 1 + rng.below(spread)), tonnes }
+        reserve.add(level.key, level.tonnes)
+        added.push(level)
+      }
+    }
   }
 
-  kept = each(0, 10, count)
-  for key in reverse kept..count { reserve.subtract(i32(key), 2) }
-  for key in 0..kept {
-    expect reserve.pop_best() == Level { key: i32(key), tonnes: 2 }
-  }
-
-  expect reserve.pop_best() is none and reserve.far is none
+  for level in added { reserve.subtract(level.key, level.tonnes) }
+  expect reserve.pop_best(i32(lowest)) is none and reserve.rest is none
 }
