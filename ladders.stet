@@ -8,7 +8,9 @@ pub module
 import masks
 import ./core/book { Book }
 import ./core/ladder as rows { Ladder, SortKey }
+import ./core/quotes { Quotes }
 import ./core/sequence { Sequence }
+import ./core/slots { Placement }
 
 // The number of rows in a ladder.
 pub const depth = rows.depth
@@ -59,11 +61,8 @@ pub data Row { price: Int, tonnes: Int }
 // What one row of a ladder now shows. Position 0 has the best price, and none is an empty row.
 pub data Change { route: Int, side: Side, position: Int, row: Row? }
 
-// Where a live quote's tonnage is counted.
-type Placement { book: Size, key: SortKey, tonnes: u32 }
-
 // An excluded source has no quotes, here or in any book.
-type Source { sequence: Sequence, quotes: Map<u64, Placement> }
+type Source { sequence: Sequence, quotes: Quotes }
 
 // The ladders of all routes. Each route has two books, one for each side.
 pub type Desk {
@@ -76,7 +75,7 @@ pub type Desk {
 pub fn Desk.new(routes: Size, sources: Size) -> Desk {
   Desk {
     books: List.filled(2 * routes, Book()),
-    sources: List.filled(sources, Source { sequence: Sequence(), quotes: Map() }),
+    sources: List.filled(sources, Source { sequence: Sequence(), quotes: Quotes() }),
   }
 }
 
@@ -164,7 +163,7 @@ pub fn Desk.reset_source(edit self, source: Int) {
   require 0 <= source < @source_count()
 
   @sources[source].sequence.reset()
-  @swap_quotes(source, Map())
+  @swap_quotes(source, Quotes())
 }
 
 // Returns the rows that differ from what they were at the last call. At first all rows are empty.
@@ -207,7 +206,7 @@ inline fn Desk.prefetch(self, messages: [Message]) {
       :resend(_) | :heartbeat => continue
     }
 
-    if @sources[message.source].quotes.get(id) is some(placed) { @books.prefetch(placed.book) }
+    @sources[message.source].quotes.prefetch(id)
   }
 }
 
@@ -231,19 +230,18 @@ inline fn Desk.put(edit self, source: Size, quote: Quote) fails Reason {
 }
 
 inline fn Desk.withdraw(edit self, source: Size, id: u64) {
-  placed = @sources[source].quotes.swap_remove(id) else return
+  placed = @sources[source].quotes.remove(id) else return
   @edit_book(placed.book, (edit book) => book.subtract(placed.key, placed.tonnes))
 }
 
 simd fn Desk.replace_quotes(edit self, source: Size, quotes: [Quote]) fails Reason {
-  var placements = Map<u64, Placement>()
-  placements.reserve(quotes.size)
+  var placements = Quotes(quotes.size, quotes.first()?.id else 0)
   for quote in quotes {
     placed = placement_of(quote, @route_count())
     if placed.tonnes == 0 {
-      placements.swap_remove(quote.id)
+      _ = placements.remove(quote.id)
     } else {
-      placements[quote.id] = placed
+      _ = placements.put(quote.id, placed)
     }
   }
 
@@ -252,22 +250,20 @@ simd fn Desk.replace_quotes(edit self, source: Size, quotes: [Quote]) fails Reas
 
 // Takes the source's quotes out of the books, and puts these in. It builds the source's ladders on
 // their own, and then merges each with the other sources' just once.
-simd fn Desk.swap_quotes(edit self, source: Size, take incoming: Map<u64, Placement>) {
+simd fn Desk.swap_quotes(edit self, source: Size, take incoming: Quotes) {
   var is_affected = List.filled(@books.size, false)
-  for _, placed in @sources[source].quotes { is_affected[placed.book] = true }
-  for _, placed in incoming { is_affected[placed.book] = true }
+  @sources[source].quotes.each(placed => { is_affected[placed.book] = true })
+  incoming.each(placed => { is_affected[placed.book] = true })
   for index in 0..@books.size {
     if is_affected[index] { @edit_book(index, (edit book) => book.touch()) }
   }
 
-  for _, placed in @sources[source].quotes {
-    @books[placed.book].subtract(placed.key, placed.tonnes)
-  }
+  @sources[source].quotes.each(placed => @books[placed.book].subtract(placed.key, placed.tonnes))
 
   var staged = List.filled(@books.size, Ladder {})
-  for _, placed in incoming {
+  incoming.each(placed => {
     @books[placed.book].stage(edit staged[placed.book], placed.key, placed.tonnes)
-  }
+  })
 
   for index, ladder in staged {
     if ladder.keys[0] != rows.vacant { @books[index].merge(ladder) }
@@ -278,7 +274,7 @@ simd fn Desk.swap_quotes(edit self, source: Size, take incoming: Map<u64, Placem
 
 fn Desk.exclude(edit self, source: Size, reason: Reason) -> Outcome {
   @sources[source].sequence.exclude()
-  @swap_quotes(source, Map())
+  @swap_quotes(source, Quotes())
   :excluded(reason)
 }
 

@@ -29,22 +29,12 @@ pub type Reserve {
 pub fn Reserve.new() -> Reserve { Reserve {} }
 
 pub inline fn Reserve.add(edit self, key: SortKey, tonnes: Int) {
-  at = key - @first_key
-  if 0 <= at < width and edit @cells is some(cells) and u32.of(cells[at] + tonnes) is some(total) {
-    cells[at] = total
-  } else {
-    @add_elsewhere(key, tonnes)
-  }
+  if not @adjust_cell(key, tonnes) { @add_elsewhere(key, tonnes) }
 }
 
 // Takes away tonnage that was added before.
 pub inline fn Reserve.subtract(edit self, key: SortKey, tonnes: Int) {
-  at = key - @first_key
-  if 0 <= at < width and edit @cells is some(cells) and u32.of(cells[at] - tonnes) is some(total) {
-    cells[at] = total
-  } else {
-    @subtract_elsewhere(key, tonnes)
-  }
+  if not @adjust_cell(key, -tonnes) { @subtract_elsewhere(key, tonnes) }
 }
 
 // Removes and returns the best level. No key in reserve may be as good as `last_shown`.
@@ -63,6 +53,15 @@ pub inline fn Reserve.follow(edit self, last_shown: i32) {
   if not 0 <= last_shown - @first_key <= 2 * margin { @move_window(last_shown - margin) }
 }
 
+// Returns false, and changes nothing, if the key has no cell or the result wouldn't fit in it.
+inline fn Reserve.adjust_cell(edit self, key: SortKey, change: Int) -> Bool {
+  at = key - @first_key
+  if not 0 <= at < width { return false }
+  edit cells = @cells else return false
+  cells[at] = u32.of(cells[at] + change) else return false
+  true
+}
+
 // Returns the first cell that has tonnage. Those before `from` have to be empty.
 inline fn first_used(cells: Cells, from: Int) -> Int? {
   for start in max(from, 0)..width by block {
@@ -78,7 +77,7 @@ fn Reserve.add_elsewhere(edit self, key: SortKey, tonnes: Int) {
   hint.no_inline()
   if @cells is none and 0 <= key - @first_key < width {
     @cells = Box.of([u32(0); width])
-    return @add(key, tonnes)
+    if @adjust_cell(key, tonnes) { return }
   }
 
   if @rest is none { @rest = Box.of(SparseLevels()) }

@@ -1,0 +1,158 @@
+// A hash table from quote ids to placements, which never probes.
+//
+// An id belongs to one group of slots, and one vector comparison of that group's tags finds it. The
+// few quotes that their group can't take spill into an ordinary Map, so no choice of ids can make
+// this much slower than a Map is.
+
+import hint
+import masks
+import ./slots { Placement, Slot, Stem, tag_bits }
+
+// A group has a tag for each slot and then a count, which together fill a cache line.
+const slots_per_group = 31
+const slot_lanes: u32 = (1 << slots_per_group) - 1
+const spill_lane = slots_per_group
+
+// A count that gets this high stays there, since it's no longer exact.
+const countless: u16 = 0xffff
+
+// A new table has this many quotes in each group, on average. Above the second, many would spill.
+const roomy_load = 20
+const crowded_load = 23
+
+const free: u16 = 0
+const in_use: u16 = 1 << tag_bits
+
+// This is 2^64 over the golden ratio, which spreads consecutive numbers evenly.
+const spreader: u64 = 0x9e37_79b9_7f4a_7c15
+
+// No two of a group's slots have the same tag.
+type Group<S: Slot> { tags: [u16; slots_per_group + 1], slots: [S; slots_per_group] }
+
+pub type Table<S: Slot> {
+  groups: List<Group<S>>,
+  // Ids are counted from here, so that large ones may still have small stems.
+  pub readonly origin: u64,
+  filled: Int = 0,
+  spilled: Map<u64, Placement> = Map(),
+}
+
+// An id, split into the parts that a table keeps.
+data Address { group: Int, tag: u16, stem: Stem }
+
+// Makes a table with room for `count` quotes.
+pub fn Table.new(count: Size, origin: u64) -> Table<S> {
+  empty = Group { tags: [free; slots_per_group + 1], slots: [S.blank(); slots_per_group] }
+  Table { groups: List.filled(count / roomy_load + 1, empty), origin }
+}
+
+pub fn Table.size(self) -> Int { @filled + @spilled.size }
+
+pub fn Table.room(self) -> Int { roomy_load * @groups.size }
+
+pub fn Table.is_crowded(self) -> Bool { @filled > crowded_load * @groups.size }
+
+// Says whether this kind of slot has room for the quote's numbers.
+pub fn Table.can_pack(self, id: u64, placed: Placement) -> Bool {
+  S.pack(@address_of(id).stem, placed) is not none
+}
+
+// Stores a quote in its group, and returns the one that it replaces. If that isn't enough to settle
+// where the quote belongs, it changes nothing and fails, and the caller has to use `put`.
+pub inline fn Table.put_quickly(edit self, id: u64, placed: Placement) -> Placement?
+    fails Unsettled {
+  address = @address_of(id)
+  slot = S.pack(address.stem, placed) else fail Unsettled {}
+  edit group = @groups[address.group]
+  if group.lane_with(address.tag) is some(lane) {
+    if group.slots[lane].stem() != address.stem { fail Unsettled {} }
+    return replace(edit group.slots[lane], slot).placement()
+  }
+
+  lane = group.lane_with(free) else fail Unsettled {}
+  if group.tags[spill_lane] != 0 { fail Unsettled {} }
+  group.tags[lane] = address.tag
+  group.slots[lane] = slot
+  @filled += 1
+  none
+}
+
+pub type Unsettled {}
+
+// Stores a quote, and returns the one that it replaces.
+pub fn Table.put(edit self, id: u64, placed: Placement) -> Placement? {
+  replaced = @remove(id)
+  address = @address_of(id)
+  edit group = @groups[address.group]
+  if S.pack(address.stem, placed) is some(slot)
+      and group.lane_with(address.tag) is none
+      and group.lane_with(free) is some(lane) {
+    group.tags[lane] = address.tag
+    group.slots[lane] = slot
+    @filled += 1
+  } else {
+    if group.tags[spill_lane] != countless { group.tags[spill_lane] += 1 }
+    @spilled[id] = placed
+  }
+
+  replaced
+}
+
+pub inline fn Table.remove(edit self, id: u64) -> Placement? {
+  address = @address_of(id)
+  edit group = @groups[address.group]
+  if group.lane_with(address.tag) is some(lane) and group.slots[lane].stem() == address.stem {
+    group.tags[lane] = free
+    @filled -= 1
+    return group.slots[lane].placement()
+  }
+
+  if group.tags[spill_lane] == 0 { none } else { @remove_spilled(id) }
+}
+
+// Calls `visit` with each quote's id and placement, in no useful order.
+pub inline fn Table.each(self, visit: fn(u64, Placement)) {
+  for group in @groups {
+    var used: u64 = ~group.lanes_with(free) & slot_lanes
+    while used != 0 {
+      lane = masks.first_set_bit(used)
+      slot = group.slots[lane]
+      low_bits = (group.tags[lane] ^ scrambled(slot.stem())) & ~in_use
+      visit(@origin +% ((slot.stem() <<% tag_bits) | u64(low_bits)), slot.placement())
+      used = masks.clear_first_set_bit(used)
+    }
+  }
+
+  for id, placed in @spilled { visit(id, placed) }
+}
+
+// Starts loading the id's group into the cache.
+pub inline fn Table.prefetch(self, id: u64) { @groups.prefetch(@address_of(id).group) }
+
+fn Table.remove_spilled(edit self, id: u64) -> Placement? {
+  hint.no_inline()
+  placed = try @spilled.swap_remove(id)
+  edit group = @groups[@address_of(id).group]
+  if group.tags[spill_lane] != countless { group.tags[spill_lane] -= 1 }
+  placed
+}
+
+inline fn Table.address_of(self, id: u64) -> Address {
+  offset = id -% @origin
+  stem = Stem(offset >> tag_bits)
+  Address {
+    group: Int((id *% spreader).mul_high(u64(@groups.size))),
+    tag: (u16.wrap(offset) ^ scrambled(stem)) | in_use,
+    stem,
+  }
+}
+
+// Mixing this into a tag tells ids apart even if their low bits are all alike.
+inline fn scrambled(stem: u64) -> u16 { u16((stem *% spreader) >> 48) }
+
+inline fn Group.lanes_with(self, tag: u16) -> u32 { masks.bitmask_x32(k => @tags[k] == tag) }
+
+inline fn Group.lane_with(self, tag: u16) -> Int? {
+  lane = @lanes_with(tag).trailing_zeros()
+  if lane < slots_per_group { lane } else { none }
+}
