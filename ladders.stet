@@ -6,7 +6,7 @@
 pub module
 
 import masks
-import ./core/book { Book }
+import ./core/books { Books }
 import ./core/ladder as rows { Ladder, SortKey }
 import ./core/quotes { Quotes }
 import ./core/sequence { Sequence }
@@ -65,21 +65,16 @@ pub data Change { route: Int, side: Side, position: Int, row: Row? }
 type Source { sequence: Sequence, quotes: Quotes }
 
 // The ladders of all routes. Each route has two books, one for each side.
-pub type Desk {
-  books: List<Book>,
-  sources: List<Source>,
-  // The books whose ladders were edited since the last report, once each.
-  touched: List<Size> = [],
-}
+pub type Desk { books: Books, sources: List<Source> }
 
 pub fn Desk.new(routes: Size, sources: Size) -> Desk {
   Desk {
-    books: List.filled(2 * routes, Book()),
+    books: Books(2 * routes),
     sources: List.filled(sources, Source { sequence: Sequence(), quotes: Quotes() }),
   }
 }
 
-pub fn Desk.route_count(self) -> Size { @books.size / 2 }
+pub fn Desk.route_count(self) -> Size { @books.size() / 2 }
 
 pub fn Desk.source_count(self) -> Size { @sources.size }
 
@@ -94,7 +89,7 @@ pub fn Desk.is_excluded(self, source: Int) -> Bool {
 pub fn Desk.ladder(self, route: Int, side: Side) -> List<Row> {
   require 0 <= route < @route_count()
 
-  top = @books[book_of(route, side)].top
+  top = @books.top(book_of(route, side))
   var ladder = List<Row>()
   for at in 0..depth {
     if row_at(top, at, side) is some(row) { ladder.push(row) }
@@ -175,25 +170,20 @@ pub fn Desk.take_changes(edit self) -> List<Change> {
 }
 
 // Does the same as `take_changes`, but adds to a list that the caller can clear and use again.
-pub simd fn Desk.take_changes_into(edit self, edit changes: List<Change>) {
-  for index in @touched {
-    edit book = @books[index]
-    side = Side.all[index % 2]
-    var changed: u64 = book.report()
-    while changed != 0 {
-      position = masks.first_set_bit(changed)
-      changes.push(Change {
-        route: index / 2,
-        side,
-        position,
-        row: row_at(book.top, position, side),
-      })
+pub inline fn Desk.take_changes_into(edit self, edit changes: List<Change>) {
+  if @books.has_edits() { @list_changes(edit changes) }
+}
 
-      changed = masks.clear_first_set_bit(changed)
+simd fn Desk.list_changes(edit self, edit changes: List<Change>) {
+  @books.report((book, top, changed) => {
+    side = Side.all[book % 2]
+    var left: u64 = changed
+    while left != 0 {
+      position = masks.first_set_bit(left)
+      changes.push(Change { route: book / 2, side, position, row: row_at(top, position, side) })
+      left = masks.clear_first_set_bit(left)
     }
-  }
-
-  @touched.clear()
+  })
 }
 
 // Starts loading the books that the messages are likely to edit. These loads are independent, so
@@ -210,28 +200,18 @@ inline fn Desk.prefetch(self, messages: [Message]) {
   }
 }
 
-// Every edit to a book goes through here, so that none is missing from the next report.
-inline fn Desk.edit_book(edit self, index: Size, action: fn(edit Book)) {
-  edit book = @books[index]
-  was_touched = book.is_touched
-  action(edit book)
-  if book.is_touched and not was_touched { @touched.push(index) }
-}
-
 inline fn Desk.put(edit self, source: Size, quote: Quote) fails Reason {
   placed = placement_of(quote, @route_count())
   if placed.tonnes == 0 { return @withdraw(source, quote.id) }
 
   // Adding comes first, so that no row closes and opens again when only the tonnage changes.
-  @edit_book(placed.book, (edit book) => book.add(placed.key, placed.tonnes))
-  if @sources[source].quotes.put(quote.id, placed) is some(replaced) {
-    @edit_book(replaced.book, (edit book) => book.subtract(replaced.key, replaced.tonnes))
-  }
+  @books.add(placed)
+  if @sources[source].quotes.put(quote.id, placed) is some(replaced) { @books.subtract(replaced) }
 }
 
 inline fn Desk.withdraw(edit self, source: Size, id: u64) {
   placed = @sources[source].quotes.remove(id) else return
-  @edit_book(placed.book, (edit book) => book.subtract(placed.key, placed.tonnes))
+  @books.subtract(placed)
 }
 
 simd fn Desk.replace_quotes(edit self, source: Size, quotes: [Quote]) fails Reason {
@@ -248,27 +228,8 @@ simd fn Desk.replace_quotes(edit self, source: Size, quotes: [Quote]) fails Reas
   @swap_quotes(source, placements)
 }
 
-// Takes the source's quotes out of the books, and puts these in. It builds the source's ladders on
-// their own, and then merges each with the other sources' just once.
-simd fn Desk.swap_quotes(edit self, source: Size, take incoming: Quotes) {
-  var is_affected = List.filled(@books.size, false)
-  @sources[source].quotes.each(placed => { is_affected[placed.book] = true })
-  incoming.each(placed => { is_affected[placed.book] = true })
-  for index in 0..@books.size {
-    if is_affected[index] { @edit_book(index, (edit book) => book.touch()) }
-  }
-
-  @sources[source].quotes.each(placed => @books[placed.book].subtract(placed.key, placed.tonnes))
-
-  var staged = List.filled(@books.size, Ladder {})
-  incoming.each(placed => {
-    @books[placed.book].stage(edit staged[placed.book], placed.key, placed.tonnes)
-  })
-
-  for index, ladder in staged {
-    if ladder.keys[0] != rows.vacant { @books[index].merge(ladder) }
-  }
-
+fn Desk.swap_quotes(edit self, source: Size, take incoming: Quotes) {
+  @books.swap_source(@sources[source].quotes, incoming)
   @sources[source].quotes = incoming
 }
 

@@ -7,23 +7,22 @@ import ./reserve { Reserve }
 import ./sparse { Level }
 
 // The reserve is empty unless `top` is full, and all of its keys come after those in `top`.
+//
+// The fields are in this order so that an edit to the reserve reads just one of a book's two cache
+// lines, which also has the ladder's keys.
 pub type Book {
-  pub readonly top: Ladder = Ladder {},
-  reported: Ladder = Ladder {},           // What `top` was at the last report.
-  pub readonly is_touched: Bool = false,  // Whether `top` may have been edited since then.
   reserve: Reserve = Reserve(),
+  pub is_touched: Bool = false,  // Whether `top` may have been edited since the last report.
+  pub readonly top: Ladder = Ladder {},
 }
 
 pub fn Book.new() -> Book { Book {} }
-
-pub inline fn Book.touch(edit self) { @is_touched = true }
 
 // Says whether tonnage at this key would be on the ladder.
 pub inline fn Book.would_show(self, key: SortKey) -> Bool { key <= @top.keys[depth - 1] }
 
 pub inline fn Book.add(edit self, key: SortKey, tonnes: Int) {
   if not @would_show(key) { return @reserve.add(key, tonnes) }
-  @touch()
   at = @top.place_of(key) else panic("the last row is no better")
   if add_row(edit @top, at, key, tonnes) is some(dropped) {
     @reserve.follow(@top.keys[depth - 1])
@@ -34,7 +33,6 @@ pub inline fn Book.add(edit self, key: SortKey, tonnes: Int) {
 // Takes away tonnage that was added before.
 pub inline fn Book.subtract(edit self, key: SortKey, tonnes: Int) {
   if not @would_show(key) { return @reserve.subtract(key, tonnes) }
-  @touch()
   at = @top.place_of(key) else panic("the last row is no better")
   @top.tonnes[at] -= tonnes
   if @top.tonnes[at] > 0 { return }
@@ -68,14 +66,6 @@ pub inline fn Book.merge(edit self, staged: Ladder) {
   reserve_rows_after(merged.keys[depth - 1], @top, edit @reserve)
   reserve_rows_after(merged.keys[depth - 1], staged, edit @reserve)
   @top = merged
-}
-
-// Returns a mask of the rows that aren't what they were at the last call.
-pub inline fn Book.report(edit self) -> u32 {
-  changed = @top.rows_unlike(@reported)
-  @reported = @top
-  @is_touched = false
-  changed
 }
 
 // Adds tonnage at a key whose place is `at`. Returns the row that this pushes off the ladder.

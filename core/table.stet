@@ -9,7 +9,8 @@ import masks
 import ./slots { Placement, Slot, Stem, tag_bits }
 
 // A group has a tag for each slot and then a count, which together fill a cache line.
-const slots_per_group = 31
+const lanes = 32
+const slots_per_group = lanes - 1
 const slot_lanes: u32 = (1 << slots_per_group) - 1
 const spill_lane = slots_per_group
 
@@ -26,8 +27,9 @@ const in_use: u16 = 1 << tag_bits
 // This is 2^64 over the golden ratio, which spreads consecutive numbers evenly.
 const spreader: u64 = 0x9e37_79b9_7f4a_7c15
 
-// No two of a group's slots have the same tag.
-type Group<S: Slot> { tags: [u16; slots_per_group + 1], slots: [S; slots_per_group] }
+// No two of a group's slots have the same tag. The last slot is padding, which keeps each group's
+// tags in a single cache line.
+type Group<S: Slot> { tags: [u16; lanes], slots: [S; lanes] }
 
 pub type Table<S: Slot> {
   groups: List<Group<S>>,
@@ -42,7 +44,7 @@ data Address { group: Int, tag: u16, stem: Stem }
 
 // Makes a table with room for `count` quotes.
 pub fn Table.new(count: Size, origin: u64) -> Table<S> {
-  empty = Group { tags: [free; slots_per_group + 1], slots: [S.blank(); slots_per_group] }
+  empty = Group { tags: [free; lanes], slots: [S.blank(); lanes] }
   Table { groups: List.filled(count / roomy_load + 1, empty), origin }
 }
 
