@@ -5,6 +5,7 @@
 
 pub module
 
+import hint
 import masks
 import ./core/books { Books }
 import ./core/ladder as rows { Ladder, SortKey }
@@ -21,8 +22,8 @@ pub const max_price = 2_147_483_646
 // The most tonnage in one quote. A row's total can be far higher.
 pub const max_tonnes = 4_294_967_295
 
-// How many messages `receive_all` loads the memory for at once.
-const lookahead = 32
+// How many messages ahead `receive_all` starts loading memory.
+const lookahead = 2
 
 // The highest bid is the best one, and so is the lowest offer.
 pub type Side = bid | offer
@@ -117,24 +118,7 @@ pub simd fn Desk.receive(edit self, message: Message) -> Outcome {
     result != :applied and @is_excluded(message.source)
   }
 
-  source = message.source
-  match @sources[source].sequence.admit(message.number, message.event is :resend(_)) {
-    :apply => {}
-    :stale => return :stale
-    :still_excluded => return :awaiting_resend
-    :gap => return @exclude(source, :gap)
-  }
-
-  match message.event {
-    :quote(quote) => @put(source, quote) catch reason { return @exclude(source, reason) }
-    :withdrawal(id) => @withdraw(source, id)
-    :resend(quotes) => @replace_quotes(source, quotes) catch reason {
-      return @exclude(source, reason)
-    }
-    :heartbeat => {}
-  }
-
-  :applied
+  @apply(message)
 }
 
 // Does the same as calling `receive` on each message in turn, and returns their outcomes. It's
@@ -142,11 +126,11 @@ pub simd fn Desk.receive(edit self, message: Message) -> Outcome {
 pub simd fn Desk.receive_all(edit self, messages: [Message]) -> List<Outcome> {
   require messages.all(message => 0 <= message.source < @source_count())
 
-  var outcomes = List<Outcome>()
-  outcomes.reserve(messages.size)
-  for group in messages.chunks(lookahead) {
-    @prefetch(group)
-    for message in group { outcomes.push(@receive(message)) }
+  var outcomes = List.filled(messages.size, Outcome.applied)
+  for at, message in messages {
+    if messages.get(at + lookahead) is some(later) { @prefetch(later) }
+    outcome = @apply(message)
+    if outcome is not :applied { outcomes[at] = outcome }
   }
 
   outcomes
@@ -186,21 +170,39 @@ simd fn Desk.list_changes(edit self, edit changes: List<Change>) {
   })
 }
 
-// Starts loading the books that the messages are likely to edit. These loads are independent, so
-// the processor can wait for them together.
-inline fn Desk.prefetch(self, messages: [Message]) {
-  for message in messages {
-    id = match message.event {
-      :quote(quote) => quote.id
-      :withdrawal(id) => id
-      :resend(_) | :heartbeat => continue
-    }
-
-    @sources[message.source].quotes.prefetch(id)
+inline fn Desk.prefetch(self, message: Message) {
+  id = match message.event {
+    :quote(quote) => quote.id
+    :withdrawal(id) => id
+    :resend(_) | :heartbeat => return
   }
+
+  @sources[message.source].quotes.prefetch(id)
+}
+
+inline fn Desk.apply(edit self, message: Message) -> Outcome {
+  source = message.source
+  match @sources[source].sequence.admit(message.number, message.event is :resend(_)) {
+    :apply => {}
+    :stale => return :stale
+    :still_excluded => return :awaiting_resend
+    :gap => return @exclude(source, :gap)
+  }
+
+  match message.event {
+    :quote(quote) => @put(source, quote) catch reason { return @exclude(source, reason) }
+    :withdrawal(id) => @withdraw(source, id)
+    :resend(quotes) => @replace_quotes(source, quotes) catch reason {
+      return @exclude(source, reason)
+    }
+    :heartbeat => {}
+  }
+
+  :applied
 }
 
 inline fn Desk.put(edit self, source: Size, quote: Quote) fails Reason {
+  @sources[source].quotes.prefetch(quote.id)
   placed = placement_of(quote, @route_count())
   if placed.tonnes == 0 { return @withdraw(source, quote.id) }
 
@@ -210,30 +212,31 @@ inline fn Desk.put(edit self, source: Size, quote: Quote) fails Reason {
 }
 
 inline fn Desk.withdraw(edit self, source: Size, id: u64) {
-  placed = @sources[source].quotes.remove(id) else return
-  @books.subtract(placed)
+  @sources[source].quotes.prefetch(id)
+  if @sources[source].quotes.remove(id) is some(placed) { @books.subtract(placed) }
 }
 
 simd fn Desk.replace_quotes(edit self, source: Size, quotes: [Quote]) fails Reason {
-  var placements = Quotes(quotes.size, quotes.first()?.id else 0)
+  hint.no_inline()
+  var incoming = Quotes(quotes.size)
   for quote in quotes {
     placed = placement_of(quote, @route_count())
-    if placed.tonnes == 0 {
-      _ = placements.remove(quote.id)
-    } else {
-      _ = placements.put(quote.id, placed)
-    }
+    _ = if placed.tonnes == 0 { incoming.remove(quote.id) } else { incoming.put(quote.id, placed) }
   }
 
-  @swap_quotes(source, placements)
+  @swap_quotes(source, incoming)
 }
 
 fn Desk.swap_quotes(edit self, source: Size, take incoming: Quotes) {
-  @books.swap_source(@sources[source].quotes, incoming)
+  touched_before = @books.touched_count()
+  @books.remove_source(@sources[source].quotes)
+  @books.merge_source(incoming)
+  @books.sort_touched_after(touched_before)
   @sources[source].quotes = incoming
 }
 
 fn Desk.exclude(edit self, source: Size, reason: Reason) -> Outcome {
+  hint.no_inline()
   @sources[source].sequence.exclude()
   @swap_quotes(source, Quotes())
   :excluded(reason)

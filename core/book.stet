@@ -1,6 +1,7 @@
 // One side of one route: the total tonnage that all sources quote at each price. The best eight
 // prices are in a ladder, and the rest wait in reserve.
 
+import hint
 import ./ladder { Ladder, Lane, SortKey, depth, vacant }
 import ./merge { add_matching, merge_keys }
 import ./reserve { Reserve }
@@ -12,37 +13,30 @@ import ./sparse { Level }
 // lines, which also has the ladder's keys.
 pub type Book {
   reserve: Reserve = Reserve(),
-  pub is_touched: Bool = false,  // Whether `top` may have been edited since the last report.
+  is_touched: Bool = false,  // Whether `top` may have been edited since the last report.
   pub readonly top: Ladder = Ladder {},
 }
 
 pub fn Book.new() -> Book { Book {} }
 
-// Says whether tonnage at this key would be on the ladder.
-pub inline fn Book.would_show(self, key: SortKey) -> Bool { key <= @top.keys[depth - 1] }
-
-pub inline fn Book.add(edit self, key: SortKey, tonnes: Int) {
-  if not @would_show(key) { return @reserve.add(key, tonnes) }
-  at = @top.place_of(key) else panic("the last row is no better")
-  if add_row(edit @top, at, key, tonnes) is some(dropped) {
-    @reserve.follow(@top.keys[depth - 1])
-    @reserve.add(dropped.key, dropped.tonnes)
-  }
+// Calls `keep` with the ladder, unless that has been done since the last report.
+pub inline fn Book.touch(edit self, keep: fn(Ladder)) {
+  if @is_touched { return }
+  @is_touched = true
+  keep(@top)
 }
 
-// Takes away tonnage that was added before.
-pub inline fn Book.subtract(edit self, key: SortKey, tonnes: Int) {
-  if not @would_show(key) { return @reserve.subtract(key, tonnes) }
-  at = @top.place_of(key) else panic("the last row is no better")
-  @top.tonnes[at] -= tonnes
-  if @top.tonnes[at] > 0 { return }
+pub inline fn Book.mark_reported(edit self) { @is_touched = false }
 
-  if @reserve.pop_best(@top.keys[depth - 1]) is some(next) {
-    @top.close(at, next.key, next.tonnes)
-    @reserve.follow(next.key)
-  } else {
-    @top.close(at, vacant, 0)
-  }
+// Adds tonnage, or with a negative change takes away some that was added before. If that shows on
+// the ladder, the book is touched first.
+pub inline fn Book.adjust(edit self, key: SortKey, change: Int, keep: fn(Ladder)) {
+  if not @would_show(key) { return @reserve.adjust(key, change) }
+  @touch(keep)
+  at = @top.place_of(key) else panic("the last row is no better")
+  if @top.keys[at] != key { return @open_row(at, key, change) }
+  @top.tonnes[at] += change
+  if @top.tonnes[at] == 0 { @close_row(at) }
 }
 
 // Adds a quote from a source that's resending. If it might be shown, it goes in that source's own
@@ -50,10 +44,10 @@ pub inline fn Book.subtract(edit self, key: SortKey, tonnes: Int) {
 pub inline fn Book.stage(edit self, edit staged: Ladder, key: SortKey, tonnes: Int) {
   if @would_show(key) and staged.place_of(key) is some(at) {
     if add_row(edit staged, at, key, tonnes) is some(dropped) {
-      @reserve.add(dropped.key, dropped.tonnes)
+      @reserve.adjust(dropped.key, dropped.tonnes)
     }
   } else {
-    @reserve.add(key, tonnes)
+    @reserve.adjust(key, tonnes)
   }
 }
 
@@ -66,6 +60,24 @@ pub inline fn Book.merge(edit self, staged: Ladder) {
   reserve_rows_after(merged.keys[depth - 1], @top, edit @reserve)
   reserve_rows_after(merged.keys[depth - 1], staged, edit @reserve)
   @top = merged
+}
+
+inline fn Book.would_show(self, key: SortKey) -> Bool { key <= @top.keys[depth - 1] }
+
+// Few edits open or close a row, so this and `close_row` are kept out of their callers' loops.
+simd fn Book.open_row(edit self, at: Lane, key: SortKey, tonnes: Int) {
+  hint.no_inline()
+  dropped = add_row(edit @top, at, key, tonnes) else return
+  @reserve.follow(@top.keys[depth - 1])
+  @reserve.adjust(dropped.key, dropped.tonnes)
+}
+
+// Closes a row that has emptied, and promotes the best price in reserve to the last place.
+simd fn Book.close_row(edit self, at: Lane) {
+  hint.no_inline()
+  next = @reserve.pop_best(@top.keys[depth - 1]) else return @top.close(at, vacant, 0)
+  @top.close(at, next.key, next.tonnes)
+  @reserve.follow(next.key)
 }
 
 // Adds tonnage at a key whose place is `at`. Returns the row that this pushes off the ladder.
@@ -83,6 +95,6 @@ inline fn add_row(edit ladder: Ladder, at: Lane, key: SortKey, tonnes: Int) -> L
 inline fn reserve_rows_after(last_shown: i32, ladder: Ladder, edit reserve: Reserve) {
   for at in reverse 0..depth {
     if ladder.keys[at] <= last_shown { return }
-    if SortKey.of(ladder.keys[at]) is some(key) { reserve.add(key, ladder.tonnes[at]) }
+    if SortKey.of(ladder.keys[at]) is some(key) { reserve.adjust(key, ladder.tonnes[at]) }
   }
 }

@@ -1,5 +1,13 @@
 import random
 
+fn Book.add(edit self, key: SortKey, tonnes: Int) {
+  @adjust(key, tonnes, _ => {})
+}
+
+fn Book.subtract(edit self, key: SortKey, tonnes: Int) {
+  @adjust(key, -tonnes, _ => {})
+}
+
 // Brings in one source's quotes, as a resend does.
 fn Book.resend(edit self, quotes: [(SortKey, Int)]) {
   var staged = Ladder {}

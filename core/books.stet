@@ -1,7 +1,7 @@
 // Every route's books, with what the edited ones showed at the last report.
 
 import ./book { Book }
-import ./ladder { Ladder, vacant }
+import ./ladder { Ladder, SortKey, vacant }
 import ./quotes { Quotes }
 import ./slots { Placement }
 
@@ -18,39 +18,46 @@ pub fn Books.size(self) -> Size { @books.size }
 pub fn Books.top(self, index: Size) -> read Ladder { @books[index].top }
 
 pub inline fn Books.add(edit self, placed: Placement) {
-  edit book = @books[placed.book]
-  if book.would_show(placed.key) { touch(edit book, placed.book, edit @snapshots) }
-  book.add(placed.key, placed.tonnes)
+  @adjust(placed.book, placed.key, placed.tonnes)
 }
 
 // Takes away a quote that was added before.
 pub inline fn Books.subtract(edit self, placed: Placement) {
-  edit book = @books[placed.book]
-  if book.would_show(placed.key) { touch(edit book, placed.book, edit @snapshots) }
-  book.subtract(placed.key, placed.tonnes)
+  @adjust(placed.book, placed.key, -Int(placed.tonnes))
 }
 
-// Takes out all of one source's quotes, and puts others in. It builds the source's ladders on their
-// own, and then merges each with the other sources' just once.
-pub simd fn Books.swap_source(edit self, outgoing: Quotes, incoming: Quotes) {
-  // The books are touched in order, so that the report doesn't depend on how ids are hashed.
-  var is_affected = List.filled(@books.size, false)
-  outgoing.each(placed => { is_affected[placed.book] = true })
-  incoming.each(placed => { is_affected[placed.book] = true })
-  for index, edit book in @books {
-    if is_affected[index] { touch(edit book, index, edit @snapshots) }
-  }
+inline fn Books.adjust(edit self, book: Size, key: SortKey, change: Int) {
+  @books[book].adjust(key, change, top => @snapshots.push(Snapshot { book, top }))
+}
 
-  outgoing.each(placed => @books[placed.book].subtract(placed.key, placed.tonnes))
+// Takes out all of a source's quotes.
+pub simd fn Books.remove_source(edit self, quotes: Quotes) {
+  quotes.each(placed => {
+    @touch(placed.book)
+    @subtract(placed)
+  })
+}
 
+// Puts in all of a source's quotes. It builds the source's ladders on their own, and then merges
+// each with the other sources' just once.
+pub simd fn Books.merge_source(edit self, quotes: Quotes) {
   var staged = List.filled(@books.size, Ladder {})
-  incoming.each(placed => {
+  quotes.each(placed => {
+    @touch(placed.book)
     @books[placed.book].stage(edit staged[placed.book], placed.key, placed.tonnes)
   })
 
   for index, ladder in staged {
     if ladder.keys[0] != vacant { @books[index].merge(ladder) }
   }
+}
+
+pub fn Books.touched_count(self) -> Size { @snapshots.size }
+
+// Orders all but the first `count` touched books by index, so that a report doesn't depend on how
+// a source's ids are hashed.
+pub fn Books.sort_touched_after(edit self, count: Size) {
+  @snapshots[count..].sort_by_int(snapshot => snapshot.book)
 }
 
 pub inline fn Books.has_edits(self) -> Bool { not @snapshots.is_empty() }
@@ -60,16 +67,13 @@ pub inline fn Books.has_edits(self) -> Bool { not @snapshots.is_empty() }
 pub inline fn Books.report(edit self, visit: fn(Size, Ladder, u32)) {
   for snapshot in @snapshots {
     edit book = @books[snapshot.book]
-    book.is_touched = false
+    book.mark_reported()
     visit(snapshot.book, book.top, book.top.rows_unlike(snapshot.top))
   }
 
   @snapshots.clear()
 }
 
-// This has to come before any edit to a ladder, or the edit would be missing from the next report.
-inline fn touch(edit book: Book, index: Size, edit snapshots: List<Snapshot>) {
-  if book.is_touched { return }
-  book.is_touched = true
-  snapshots.push(Snapshot { book: index, top: book.top })
+inline fn Books.touch(edit self, book: Size) {
+  @books[book].touch(top => @snapshots.push(Snapshot { book, top }))
 }

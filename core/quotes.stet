@@ -1,15 +1,13 @@
 // One source's live quotes, by id, in the smallest kind of table that suits them.
 
 import hint
-import ./slots { Narrow, Placement, Slot, Wide, narrow_ids }
-import ./table { Table }
+import ./slots { Narrow, Placement, Wide }
+import ./table { Table, rebuilt }
 
 pub type Quotes = narrow(Table<Narrow>) | wide(Table<Wide>)
 
-// Makes room for `count` quotes, whose ids are probably not far from `likely_id`.
-pub fn Quotes.new(count: Size = 0, likely_id: u64 = 0) -> Quotes {
-  :narrow(Table<Narrow>.new(count, likely_id -% narrow_ids / 2))
-}
+// Makes room for `count` quotes.
+pub fn Quotes.new(count: Size = 0) -> Quotes { :narrow(Table<Narrow>.new(count)) }
 
 // Stores a quote, and returns the one that it replaces.
 pub inline fn Quotes.put(edit self, id: u64, placed: Placement) -> Placement? {
@@ -45,25 +43,14 @@ pub inline fn Quotes.prefetch(self, id: u64) {
   }
 }
 
-simd fn Quotes.put_slowly(edit self, id: u64, placed: Placement) -> Placement? {
+fn Quotes.put_slowly(edit self, id: u64, placed: Placement) -> Placement? {
   hint.no_inline()
-  if self is :narrow(table) and not table.can_pack(id, placed) {
-    self = :wide(copied<Narrow, Wide>(table, table.room()))
+  if self is :narrow(table) and table.is_overrun() {
+    self = :wide(rebuilt<Narrow, Wide>(table, max(table.room(), table.size())))
   }
 
   match edit self {
-    :narrow(table) => put_and_grow(edit table, id, placed)
-    :wide(table) => put_and_grow(edit table, id, placed)
+    :narrow(table) => table.put(id, placed)
+    :wide(table) => table.put(id, placed)
   }
-}
-
-inline fn put_and_grow<S: Slot>(edit table: Table<S>, id: u64, placed: Placement) -> Placement? {
-  if table.is_crowded() { table = copied<S, S>(table, table.size() + table.size() / 4) }
-  table.put(id, placed)
-}
-
-fn copied<From: Slot, To: Slot>(table: Table<From>, count: Size) -> Table<To> {
-  var larger = Table<To>.new(count, table.origin)
-  table.each((id, placed) => { _ = larger.put(id, placed) })
-  larger
 }

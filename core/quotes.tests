@@ -40,11 +40,21 @@ test "quotes act as a Map does, as they grow and widen, whatever the ids are lik
 
 test "ordinary quotes stay narrow, wherever their ids start" {
   first: u64 = each(u64(0), 1 << 40, u64.max_value() - 5)
-  var quotes = Quotes(0, first)
+  var quotes = Quotes()
   for n in 0..500 {
     placed = Placement { book: 1199, key: -9000, tonnes: 400_000 }
     expect quotes.put(first +% u64(1000 * n), placed) is none
   }
 
   expect quotes is :narrow(_)
+}
+
+test "a few large quotes leave the table narrow, and many widen it" {
+  var quotes = Quotes()
+  for id in u64(0)..1000 { _ = quotes.put(id, Placement { book: 0, key: 0, tonnes: 1 }) }
+  large = Placement { book: 0, key: 1 << 30, tonnes: 1 }
+  for id in u64(0)..10 { _ = quotes.put(id, large) }
+  expect quotes is :narrow(_)
+  for id in u64(0)..200 { _ = quotes.put(id, large) }
+  expect quotes is :wide(_) and quotes.remove(0) == large
 }

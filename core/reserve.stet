@@ -17,24 +17,21 @@ const margin = 16
 // How many cells are searched at once.
 const block = 16
 
+type WindowKey = Int where -(1 << 31) - margin <= it <= vacant
 type Cells = [u32; width]
 
 // The total at a key is what its cell holds, if it has one, plus what `rest` holds.
 pub type Reserve {
-  first_key: Int = vacant,          // The key of the first cell.
+  first_key: WindowKey = vacant,    // The key of the first cell.
   cells: Box<Cells>? = none,        // A market whose prices are far apart never needs these.
   rest: Box<SparseLevels>? = none,  // What's outside the window, or too much for a cell.
 }
 
 pub fn Reserve.new() -> Reserve { Reserve {} }
 
-pub inline fn Reserve.add(edit self, key: SortKey, tonnes: Int) {
-  if not @adjust_cell(key, tonnes) { @add_elsewhere(key, tonnes) }
-}
-
-// Takes away tonnage that was added before.
-pub inline fn Reserve.subtract(edit self, key: SortKey, tonnes: Int) {
-  if not @adjust_cell(key, -tonnes) { @subtract_elsewhere(key, tonnes) }
+// Adds tonnage, or with a negative change takes away some that was added before.
+pub inline fn Reserve.adjust(edit self, key: SortKey, change: Int) {
+  if not @adjust_cell(key, change) { @adjust_elsewhere(key, change) }
 }
 
 // Removes and returns the best level. No key in reserve may be as good as `last_shown`.
@@ -50,7 +47,7 @@ pub inline fn Reserve.pop_best(edit self, last_shown: i32) -> Level? {
 
 // Keeps the window just behind the ladder's last row.
 pub inline fn Reserve.follow(edit self, last_shown: i32) {
-  if not 0 <= last_shown - @first_key <= 2 * margin { @move_window(last_shown - margin) }
+  if not 0 <= last_shown - @first_key <= 2 * margin { @move_window(Int(last_shown) - margin) }
 }
 
 // Returns false, and changes nothing, if the key has no cell or the result wouldn't fit in it.
@@ -73,8 +70,12 @@ inline fn first_used(cells: Cells, from: Int) -> Int? {
   none
 }
 
-fn Reserve.add_elsewhere(edit self, key: SortKey, tonnes: Int) {
+fn Reserve.adjust_elsewhere(edit self, key: SortKey, change: Int) {
   hint.no_inline()
+  if change > 0 { @add_elsewhere(key, change) } else { @subtract_elsewhere(key, -change) }
+}
+
+fn Reserve.add_elsewhere(edit self, key: SortKey, tonnes: Int) {
   if @cells is none and 0 <= key - @first_key < width {
     @cells = Box.of([u32(0); width])
     if @adjust_cell(key, tonnes) { return }
@@ -85,7 +86,6 @@ fn Reserve.add_elsewhere(edit self, key: SortKey, tonnes: Int) {
 }
 
 fn Reserve.subtract_elsewhere(edit self, key: SortKey, tonnes: Int) {
-  hint.no_inline()
   var owed = tonnes
   at = key - @first_key
   if 0 <= at < width and edit @cells is some(cells) { owed -= replace(edit cells[at], 0) }
@@ -104,7 +104,7 @@ fn Reserve.pop_best_with_rest(edit self, from_window: Level?) -> Level? {
     return Level { key: best.key, tonnes: best.tonnes + other.tonnes }
   }
 
-  @add(other.key, other.tonnes)
+  @adjust(other.key, other.tonnes)
   best
 }
 
@@ -116,7 +116,7 @@ fn Reserve.pop_rest_up_to(edit self, limit: Int) -> Level? {
 }
 
 // Takes out all that the old window holds or the new one covers, and adds it again.
-fn Reserve.move_window(edit self, first_key: Int) {
+fn Reserve.move_window(edit self, first_key: WindowKey) {
   hint.no_inline()
   var moved = List<Level>()
   if @cells.take() is some(cells) {
@@ -127,5 +127,5 @@ fn Reserve.move_window(edit self, first_key: Int) {
 
   @first_key = first_key
   while @pop_rest_up_to(first_key + width - 1) is some(level) { moved.push(level) }
-  for level in reverse moved { @add(level.key, level.tonnes) }
+  for level in reverse moved { @adjust(level.key, level.tonnes) }
 }

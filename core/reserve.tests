@@ -3,11 +3,11 @@ import random
 test "a total that's too large for a cell stays exact" {
   var reserve = Reserve()
   reserve.follow(0)
-  for _ in 0..3 { reserve.add(5, 3_000_000_000) }
-  reserve.add(5, 7)
-  reserve.add(6, 1)
+  for _ in 0..3 { reserve.adjust(5, 3_000_000_000) }
+  reserve.adjust(5, 7)
+  reserve.adjust(6, 1)
   taken = each(0, 7, 3_000_000_007, 4_000_000_000)
-  reserve.subtract(5, taken)
+  reserve.adjust(5, -taken)
   expect reserve.pop_best(0) == Level { key: 5, tonnes: 9_000_000_007 - taken }
   expect reserve.pop_best(5) == Level { key: 6, tonnes: 1 }
   expect reserve.pop_best(6) is none
@@ -17,7 +17,7 @@ test "a price is found in any cell, and just outside the window" {
   var reserve = Reserve()
   reserve.follow(0)
   key = SortKey(each(1..=width))
-  reserve.add(key, 3)
+  reserve.adjust(key, 3)
   expect (reserve.rest is none) == (key < width - margin)
   expect reserve.pop_best(0) == Level { key, tonnes: 3 } and reserve.pop_best(key) is none
 }
@@ -25,7 +25,7 @@ test "a price is found in any cell, and just outside the window" {
 test "prices that the window comes to cover move into it" {
   var reserve = Reserve()
   reserve.follow(0)
-  reserve.add(1000, 3)
+  reserve.adjust(1000, 3)
   expect reserve.cells is none
   reserve.follow(990)
   expect reserve.rest is none and reserve.pop_best(990) == Level { key: 1000, tonnes: 3 }
@@ -46,17 +46,17 @@ test "levels come out in order with their totals, wherever the window goes" (see
       }
       2..=4 if not added.is_empty() => {
         level = added.swap_remove(rng.below(added.size))
-        reserve.subtract(level.key, level.tonnes)
+        reserve.adjust(level.key, -level.tonnes)
       }
       else => {
         tonnes = [1, 2, 1 << 31, (1 << 32) - 1, 1 << 40][rng.below(5)]
         level = Level { key: SortKey(lowest + 1 + rng.below(spread)), tonnes }
-        reserve.add(level.key, level.tonnes)
+        reserve.adjust(level.key, level.tonnes)
         added.push(level)
       }
     }
   }
 
-  for level in added { reserve.subtract(level.key, level.tonnes) }
+  for level in added { reserve.adjust(level.key, -level.tonnes) }
   expect reserve.pop_best(i32(lowest)) is none and reserve.rest is none
 }

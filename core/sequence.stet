@@ -2,6 +2,8 @@
 
 must not panic
 
+import hint
+
 pub type Verdict =
   | apply
   | stale  // Its number is no higher than one that has been seen.
@@ -18,7 +20,7 @@ pub fn Sequence.new() -> Sequence {
 }
 
 // Records a message's number, and says what to do with the message.
-pub fn Sequence.admit(edit self, number: u64, is_resend: Bool) -> Verdict {
+pub inline fn Sequence.admit(edit self, number: u64, is_resend: Bool) -> Verdict {
   spec is_new = not (old @highest is some(seen) and number <= seen)
   spec is_next = number == (old @highest else 0) + 1
 
@@ -31,6 +33,13 @@ pub fn Sequence.admit(edit self, number: u64, is_resend: Bool) -> Verdict {
   claim (result == :gap) == (@is_excluded and not old @is_excluded)
   claim if old @is_excluded and not is_resend { @is_excluded and result != :apply }
 
+  // Nearly every message is the next one from a source in good standing.
+  if not @is_excluded and @highest is some(highest) and number > 0 and number - 1 == highest {
+    @highest = number
+    return :apply
+  }
+
+  hint.cold_path()
   if @highest is some(highest) and number <= highest { return :stale }
   follows = number > 0 and number - 1 == (@highest else 0)
 

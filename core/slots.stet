@@ -1,7 +1,7 @@
 // Two ways to pack a live quote into a hash table's slot.
 //
-// The table's size decides how often a message waits for memory. So a source's quotes take one word
-// each while they all fit, as they do in an ordinary freight market, and two words otherwise.
+// The table's size decides how often a message waits for memory. So quotes take one word each
+// while nearly all of them fit, as they do in an ordinary freight market, and two words otherwise.
 
 import ./ladder { SortKey }
 

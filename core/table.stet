@@ -6,7 +6,7 @@
 
 import hint
 import masks
-import ./slots { Placement, Slot, Stem, tag_bits }
+import ./slots { Placement, Slot, Stem, narrow_ids, tag_bits }
 
 // A group has a tag for each slot and then a count, which together fill a cache line.
 const lanes = 32
@@ -14,12 +14,17 @@ const slots_per_group = lanes - 1
 const slot_lanes: u32 = (1 << slots_per_group) - 1
 const spill_lane = slots_per_group
 
+type Lane = Int where 0 <= it < lanes
+
 // A count that gets this high stays there, since it's no longer exact.
 const countless: u16 = 0xffff
 
 // A new table has this many quotes in each group, on average. Above the second, many would spill.
 const roomy_load = 20
 const crowded_load = 23
+
+// An id prefers a slot in one run of this many, which can be loaded without waiting for the tags.
+const home_size = 8
 
 const free: u16 = 0
 const in_use: u16 = 1 << tag_bits
@@ -33,34 +38,37 @@ type Group<S: Slot> { tags: [u16; lanes], slots: [S; lanes] }
 
 pub type Table<S: Slot> {
   groups: List<Group<S>>,
-  // Ids are counted from here, so that large ones may still have small stems.
-  pub readonly origin: u64,
+  origin: u64 = 0,  // Ids are counted from here, so that large ones may still have small stems.
   filled: Int = 0,
   spilled: Map<u64, Placement> = Map(),
 }
 
 // An id, split into the parts that a table keeps.
-data Address { group: Int, tag: u16, stem: Stem }
+data Address { group: u64, home: Lane, tag: u16, stem: Stem }
 
 // Makes a table with room for `count` quotes.
-pub fn Table.new(count: Size, origin: u64) -> Table<S> {
+pub fn Table.new(count: Size) -> Table<S> {
   empty = Group { tags: [free; lanes], slots: [S.blank(); lanes] }
-  Table { groups: List.filled(count / roomy_load + 1, empty), origin }
+  Table { groups: List.filled(count / roomy_load + 1, empty) }
 }
 
-pub fn Table.size(self) -> Int { @filled + @spilled.size }
+pub fn Table.size(self) -> Size { Size(@filled + @spilled.size) }
 
-pub fn Table.room(self) -> Int { roomy_load * @groups.size }
+pub fn Table.room(self) -> Size { Size(roomy_load * @groups.size) }
 
-pub fn Table.is_crowded(self) -> Bool { @filled > crowded_load * @groups.size }
+// Says whether so many quotes have spilled that a larger kind of slot is called for.
+pub fn Table.is_overrun(self) -> Bool { @spilled.size > lanes + @filled / 16 }
 
-// Says whether this kind of slot has room for the quote's numbers.
-pub fn Table.can_pack(self, id: u64, placed: Placement) -> Bool {
-  S.pack(@address_of(id).stem, placed) is not none
+// Starts loading the id's tags, and the slots that most likely include its own.
+pub inline fn Table.prefetch(self, id: u64) {
+  address = @address_of(id)
+  group = @groups[address.group]
+  group.tags.prefetch(0)
+  group.slots.prefetch(address.home)
 }
 
-// Stores a quote in its group, and returns the one that it replaces. If that isn't enough to settle
-// where the quote belongs, it changes nothing and fails, and the caller has to use `put`.
+// Stores a quote, and returns the one that it replaces. If the id's group isn't enough to settle
+// where the quote belongs, this changes nothing and fails, and the caller has to use `put`.
 pub inline fn Table.put_quickly(edit self, id: u64, placed: Placement) -> Placement?
     fails Unsettled {
   address = @address_of(id)
@@ -71,10 +79,7 @@ pub inline fn Table.put_quickly(edit self, id: u64, placed: Placement) -> Placem
     return replace(edit group.slots[lane], slot).placement()
   }
 
-  lane = group.lane_with(free) else fail Unsettled {}
-  if group.tags[spill_lane] != 0 { fail Unsettled {} }
-  group.tags[lane] = address.tag
-  group.slots[lane] = slot
+  if group.tags[spill_lane] != 0 or not group.fill_lane(address, slot) { fail Unsettled {} }
   @filled += 1
   none
 }
@@ -82,21 +87,11 @@ pub inline fn Table.put_quickly(edit self, id: u64, placed: Placement) -> Placem
 pub type Unsettled {}
 
 // Stores a quote, and returns the one that it replaces.
-pub fn Table.put(edit self, id: u64, placed: Placement) -> Placement? {
+pub simd fn Table.put(edit self, id: u64, placed: Placement) -> Placement? {
   replaced = @remove(id)
-  address = @address_of(id)
-  edit group = @groups[address.group]
-  if S.pack(address.stem, placed) is some(slot)
-      and group.lane_with(address.tag) is none
-      and group.lane_with(free) is some(lane) {
-    group.tags[lane] = address.tag
-    group.slots[lane] = slot
-    @filled += 1
-  } else {
-    if group.tags[spill_lane] != countless { group.tags[spill_lane] += 1 }
-    @spilled[id] = placed
-  }
-
+  if @size() == 0 { @origin = id -% narrow_ids / 2 }
+  if @filled > crowded_load * @groups.size { self = rebuilt<S, S>(self, @size() + @size() / 4) }
+  @insert(id, placed)
   replaced
 }
 
@@ -115,11 +110,11 @@ pub inline fn Table.remove(edit self, id: u64) -> Placement? {
 // Calls `visit` with each quote's id and placement, in no useful order.
 pub inline fn Table.each(self, visit: fn(u64, Placement)) {
   for group in @groups {
-    var used: u64 = ~group.lanes_with(free) & slot_lanes
+    var used = u64(~group.lanes_with(free) & slot_lanes)
     while used != 0 {
       lane = masks.first_set_bit(used)
       slot = group.slots[lane]
-      low_bits = (group.tags[lane] ^ scrambled(slot.stem())) & ~in_use
+      low_bits = tag_of(group.tags[lane], slot.stem()) ^ in_use
       visit(@origin +% ((slot.stem() <<% tag_bits) | u64(low_bits)), slot.placement())
       used = masks.clear_first_set_bit(used)
     }
@@ -128,8 +123,13 @@ pub inline fn Table.each(self, visit: fn(u64, Placement)) {
   for id, placed in @spilled { visit(id, placed) }
 }
 
-// Starts loading the id's group into the cache.
-pub inline fn Table.prefetch(self, id: u64) { @groups.prefetch(@address_of(id).group) }
+// Returns the same quotes in a table that has room for `count`.
+pub simd fn rebuilt<From: Slot, To: Slot>(from: Table<From>, count: Size) -> Table<To> {
+  var table = Table<To>.new(count)
+  table.origin = from.origin
+  from.each((id, placed) => table.insert(id, placed))
+  table
+}
 
 fn Table.remove_spilled(edit self, id: u64) -> Placement? {
   hint.no_inline()
@@ -139,18 +139,47 @@ fn Table.remove_spilled(edit self, id: u64) -> Placement? {
   placed
 }
 
+// Adds a quote whose id isn't in the table.
+inline fn Table.insert(edit self, id: u64, placed: Placement) {
+  address = @address_of(id)
+  edit group = @groups[address.group]
+  if S.pack(address.stem, placed) is some(slot)
+      and group.lane_with(address.tag) is none
+      and group.fill_lane(address, slot) {
+    @filled += 1
+  } else {
+    if group.tags[spill_lane] != countless { group.tags[spill_lane] += 1 }
+    @spilled[id] = placed
+  }
+}
+
 inline fn Table.address_of(self, id: u64) -> Address {
+  spot = (id *% spreader).mul_high(u64(@groups.size) * lanes)
   offset = id -% @origin
   stem = Stem(offset >> tag_bits)
   Address {
-    group: Int((id *% spreader).mul_high(u64(@groups.size))),
-    tag: (u16.wrap(offset) ^ scrambled(stem)) | in_use,
+    group: spot / lanes,
+    home: Lane(spot & (lanes - home_size)),
+    tag: tag_of(offset, stem),
     stem,
   }
 }
 
-// Mixing this into a tag tells ids apart even if their low bits are all alike.
-inline fn scrambled(stem: u64) -> u16 { u16((stem *% spreader) >> 48) }
+// Mixes the stem into an id's low bits, to tell ids apart even if those are all alike. Doing that a
+// second time undoes it.
+inline fn tag_of(low_bits: u64, stem: u64) -> u16 {
+  u16.wrap(low_bits ^ ((stem *% spreader) >> 48)) | in_use
+}
+
+// Takes the first free slot, going round from the address's home. Returns false if there's none.
+inline fn Group.fill_lane(edit self, address: Address, slot: S) -> Bool {
+  choices = @lanes_with(free) & slot_lanes
+  if choices == 0 { return false }
+  lane = (address.home + choices.rotate_right(address.home).trailing_zeros()) % lanes
+  @tags[lane] = address.tag
+  @slots[lane] = slot
+  true
+}
 
 inline fn Group.lanes_with(self, tag: u16) -> u32 { masks.bitmask_x32(k => @tags[k] == tag) }
 
