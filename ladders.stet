@@ -7,6 +7,7 @@ pub module
 
 import hint
 import masks
+import cpu/simd512
 import ./core/books { Books }
 import ./core/ladder as rows { Ladder, SortKey }
 import ./core/quotes { Quotes }
@@ -118,6 +119,7 @@ pub simd fn Desk.receive(edit self, message: Message) -> Outcome {
     result != :applied and @is_excluded(message.source)
   }
 
+  simd512.enable()
   @apply(message)
 }
 
@@ -126,6 +128,7 @@ pub simd fn Desk.receive(edit self, message: Message) -> Outcome {
 pub simd fn Desk.receive_all(edit self, messages: [Message]) -> List<Outcome> {
   require messages.all(message => 0 <= message.source < @source_count())
 
+  simd512.enable()
   var outcomes = List.filled(messages.size, Outcome.applied)
   for at, message in messages {
     if messages.get(at + lookahead) is some(later) { @prefetch(later) }
@@ -159,6 +162,7 @@ pub inline fn Desk.take_changes_into(edit self, edit changes: List<Change>) {
 }
 
 simd fn Desk.list_changes(edit self, edit changes: List<Change>) {
+  simd512.enable()
   @books.report((book, top, changed) => {
     side = Side.all[book % 2]
     var left: u64 = changed

@@ -20,8 +20,8 @@ type Lane = Int where 0 <= it < lanes
 const countless: u16 = 0xffff
 
 // A new table has this many quotes in each group, on average. Above the second, many would spill.
-const roomy_load = 20
-const crowded_load = 23
+const roomy_load = 22
+const crowded_load = 25
 
 // An id prefers a slot in one run of this many, which can be loaded without waiting for the tags.
 const home_size = 8
