@@ -232,10 +232,7 @@ simd fn Desk.replace_quotes(edit self, source: Size, quotes: [Quote]) fails Reas
 }
 
 fn Desk.swap_quotes(edit self, source: Size, take incoming: Quotes) {
-  touched_before = @books.touched_count()
-  @books.remove_source(@sources[source].quotes)
-  @books.merge_source(incoming)
-  @books.sort_touched_after(touched_before)
+  @books.swap_source(@sources[source].quotes, incoming)
   @sources[source].quotes = incoming
 }
 

@@ -31,7 +31,7 @@ pub inline fn Book.mark_reported(edit self) { @is_touched = false }
 // Adds tonnage, or with a negative change takes away some that was added before. If that shows on
 // the ladder, the book is touched first.
 pub inline fn Book.adjust(edit self, key: SortKey, change: Int, keep: fn(Ladder)) {
-  if not @would_show(key) { return @reserve.adjust(key, change) }
+  if @adjust_if_deep(key, change) { return }
   @touch(keep)
   at = @top.place_of(key) else panic("the last row is no better")
   if @top.keys[at] != key { return @open_row(at, key, change) }
@@ -39,16 +39,20 @@ pub inline fn Book.adjust(edit self, key: SortKey, change: Int, keep: fn(Ladder)
   if @top.tonnes[at] == 0 { @close_row(at) }
 }
 
+// Does the same if the key is too deep for the ladder, and otherwise returns false.
+pub inline fn Book.adjust_if_deep(edit self, key: SortKey, change: Int) -> Bool {
+  if key <= @top.keys[depth - 1] { return false }
+  @reserve.adjust(key, change)
+  true
+}
+
 // Adds a quote from a source that's resending. If it might be shown, it goes in that source's own
 // ladder, which has to be passed to `merge` before the book is edited in any other way.
 pub inline fn Book.stage(edit self, edit staged: Ladder, key: SortKey, tonnes: Int) {
-  if @would_show(key) and staged.place_of(key) is some(at) {
-    if add_row(edit staged, at, key, tonnes) is some(dropped) {
-      @reserve.adjust(dropped.key, dropped.tonnes)
-    }
-  } else {
-    @reserve.adjust(key, tonnes)
-  }
+  if @adjust_if_deep(key, tonnes) { return }
+  at = staged.place_of(key) else return @reserve.adjust(key, tonnes)
+  dropped = add_row(edit staged, at, key, tonnes) else return
+  @reserve.adjust(dropped.key, dropped.tonnes)
 }
 
 // Merges a source's ladder with that of the other sources, and keeps what's left over in reserve.
@@ -61,8 +65,6 @@ pub inline fn Book.merge(edit self, staged: Ladder) {
   reserve_rows_after(merged.keys[depth - 1], staged, edit @reserve)
   @top = merged
 }
-
-inline fn Book.would_show(self, key: SortKey) -> Bool { key <= @top.keys[depth - 1] }
 
 // Few edits open or close a row, so this and `close_row` are kept out of their callers' loops.
 simd fn Book.open_row(edit self, at: Lane, key: SortKey, tonnes: Int) {

@@ -1,5 +1,6 @@
 // Every route's books, with what the edited ones showed at the last report.
 
+import cpu/simd512
 import ./book { Book }
 import ./ladder { Ladder, SortKey, vacant }
 import ./quotes { Quotes }
@@ -30,34 +31,32 @@ inline fn Books.adjust(edit self, book: Size, key: SortKey, change: Int) {
   @books[book].adjust(key, change, top => @snapshots.push(Snapshot { book, top }))
 }
 
-// Takes out all of a source's quotes.
-pub simd fn Books.remove_source(edit self, quotes: Quotes) {
-  quotes.each(placed => {
-    @touch(placed.book)
-    @subtract(placed)
+// Takes out all of one source's quotes, and puts others in. It builds the source's ladders on their
+// own, and then merges each with the other sources' just once.
+pub simd fn Books.swap_source(edit self, outgoing: Quotes, incoming: Quotes) {
+  simd512.enable()
+  var is_affected = List.filled(@books.size, false), still_shown = List<Placement>()
+  outgoing.each(placed => {
+    is_affected[placed.book] = true
+    if not @books[placed.book].adjust_if_deep(placed.key, -Int(placed.tonnes)) {
+      still_shown.push(placed)
+    }
   })
-}
 
-// Puts in all of a source's quotes. It builds the source's ladders on their own, and then merges
-// each with the other sources' just once.
-pub simd fn Books.merge_source(edit self, quotes: Quotes) {
-  var staged = List.filled(@books.size, Ladder {})
-  quotes.each(placed => {
-    @touch(placed.book)
+  var staged = List.filled(if incoming.is_empty() { 0 } else { @books.size }, Ladder {})
+  incoming.each(placed => {
+    is_affected[placed.book] = true
     @books[placed.book].stage(edit staged[placed.book], placed.key, placed.tonnes)
   })
 
-  for index, ladder in staged {
-    if ladder.keys[0] != vacant { @books[index].merge(ladder) }
+  // The books are touched in order, so that the report doesn't depend on how ids are hashed.
+  for index, edit book in @books {
+    if not is_affected[index] { continue }
+    book.touch(top => @snapshots.push(Snapshot { book: index, top }))
+    if staged.get(index) is some(ladder) and ladder.keys[0] != vacant { book.merge(ladder) }
   }
-}
 
-pub fn Books.touched_count(self) -> Size { @snapshots.size }
-
-// Orders all but the first `count` touched books by index, so that a report doesn't depend on how
-// a source's ids are hashed.
-pub fn Books.sort_touched_after(edit self, count: Size) {
-  @snapshots[count..].sort_by_int(snapshot => snapshot.book)
+  for placed in still_shown { @subtract(placed) }
 }
 
 pub inline fn Books.has_edits(self) -> Bool { not @snapshots.is_empty() }
@@ -72,8 +71,4 @@ pub inline fn Books.report(edit self, visit: fn(Size, Ladder, u32)) {
   }
 
   @snapshots.clear()
-}
-
-inline fn Books.touch(edit self, book: Size) {
-  @books[book].touch(top => @snapshots.push(Snapshot { book, top }))
 }

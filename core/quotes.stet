@@ -9,6 +9,13 @@ pub type Quotes = narrow(Table<Narrow>) | wide(Table<Wide>)
 // Makes room for `count` quotes.
 pub fn Quotes.new(count: Size = 0) -> Quotes { :narrow(Table<Narrow>.new(count)) }
 
+pub fn Quotes.is_empty(self) -> Bool {
+  match self {
+    :narrow(table) => table.size() == 0
+    :wide(table) => table.size() == 0
+  }
+}
+
 // Stores a quote, and returns the one that it replaces.
 pub inline fn Quotes.put(edit self, id: u64, placed: Placement) -> Placement? {
   {
