@@ -150,15 +150,20 @@ pub fn Desk.reset_source(edit self, source: Int) {
 
 // Returns the rows that differ from what they were at the last call. At first all rows are empty.
 // A row that has changed and changed back isn't among them.
-pub fn Desk.take_changes(edit self) -> List<Change> {
+pub inline fn Desk.take_changes(edit self) -> List<Change> {
   var changes = List<Change>()
-  @take_changes_into(edit changes)
+  if @books.touched_count() > 0 {
+    // Most edits change one or two rows, and the rest may shift a whole ladder.
+    changes.reserve(2 * @books.touched_count() + depth)
+    @list_changes(edit changes)
+  }
+
   changes
 }
 
 // Does the same as `take_changes`, but adds to a list that the caller can clear and use again.
 pub inline fn Desk.take_changes_into(edit self, edit changes: List<Change>) {
-  if @books.has_edits() { @list_changes(edit changes) }
+  if @books.touched_count() > 0 { @list_changes(edit changes) }
 }
 
 simd fn Desk.list_changes(edit self, edit changes: List<Change>) {

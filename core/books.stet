@@ -59,7 +59,7 @@ pub simd fn Books.swap_source(edit self, outgoing: Quotes, incoming: Quotes) {
   for placed in still_shown { @subtract(placed) }
 }
 
-pub inline fn Books.has_edits(self) -> Bool { not @snapshots.is_empty() }
+pub fn Books.touched_count(self) -> Size { @snapshots.size }
 
 // Calls `visit` for each book that was edited since the last report, with its index, its ladder and
 // a mask of the rows that differ.
