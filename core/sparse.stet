@@ -1,59 +1,66 @@
 // Tonnage by price, for prices that are any distance apart.
 //
 // There are usually few of them, and most of their traffic is at the best end. So the best are in
-// one flat list, and only the rest go in a tree, which keeps a very deep market from being slow.
+// flat lists, and only the rest go in a tree, which keeps a very deep market from being slow.
 
 import sorted { SortedMap }
 import ./ladder { SortKey }
 
-const max_near = 64
+const max_near = 256
 
 pub data Level { key: SortKey, tonnes: Int }
 
-// Every key in `near` is better than every key in `far`.
+// The keys in the lists are all better than those in `far`.
 pub type SparseLevels {
-  near: List<Level> = [],  // The best is last, where it's cheapest to add and remove.
+  keys: List<SortKey> = [],  // The best is last, where it's cheapest to add and remove.
+  totals: List<Int> = [],  // The tonnage at each of those keys.
   far: Box<SortedMap<SortKey, Int>>? = none,  // This is never an empty map.
 }
 
 pub fn SparseLevels.new() -> SparseLevels { SparseLevels {} }
 
-pub fn SparseLevels.add(edit self, key: SortKey, tonnes: Int) {
-  at = @count_worse(key)
-  if at < @near.size and @near[at].key == key {
-    @near[at].tonnes += tonnes
-  } else if at == 0 and edit @far is some(far) {
+pub fn SparseLevels.is_empty(self) -> Bool { @keys.is_empty() and @far is none }
+
+pub simd fn SparseLevels.add(edit self, key: SortKey, tonnes: Int) {
+  if @is_past_lists(key) and edit @far is some(far) {
     far.get_or_insert(key, 0) += tonnes
+    return
+  }
+
+  at = @count_worse(key)
+  if @keys.get(at) == key {
+    @totals[at] += tonnes
   } else {
-    @near.insert(at, Level { key, tonnes })
-    if @near.size > max_near { @spill() }
+    @keys.insert(at, key)
+    @totals.insert(at, tonnes)
+    if @keys.size > max_near { @spill() }
   }
 }
 
 // Takes away tonnage that was added before.
-pub fn SparseLevels.subtract(edit self, key: SortKey, tonnes: Int) {
+pub simd fn SparseLevels.subtract(edit self, key: SortKey, tonnes: Int) {
+  if @is_past_lists(key) { return @subtract_far(key, tonnes) }
   at = @count_worse(key)
-  if at < @near.size and @near[at].key == key {
-    @near[at].tonnes -= tonnes
-    if @near[at].tonnes == 0 { @near.remove(at) }
-  } else {
-    @subtract_far(key, tonnes)
+  @totals[at] -= tonnes
+  if @totals[at] == 0 {
+    @keys.remove(at)
+    @totals.remove(at)
   }
 }
 
-pub fn SparseLevels.is_empty(self) -> Bool { @near.is_empty() and @far is none }
-
 // Removes and returns the best level, unless its key comes after `limit`.
 pub fn SparseLevels.pop_up_to(edit self, limit: Int) -> Level? {
-  if @near.is_empty() and @far is not none { @refill() }
-  best = try @near.last()
-  if best.key <= limit { @near.pop() } else { none }
+  if @keys.is_empty() and @far is not none { @refill() }
+  if (try @keys.last()) > limit { return none }
+  Level { key: try @keys.pop(), tonnes: try @totals.pop() }
+}
+
+inline fn SparseLevels.is_past_lists(self, key: SortKey) -> Bool {
+  @keys.is_empty() or key > @keys[0]
 }
 
 // Counting reads the whole list, but unlike a search, its loads don't wait for one another.
-inline fn SparseLevels.count_worse(self, key: SortKey) -> Size {
-  @near.count(level => level.key > key)
-}
+inline fn SparseLevels.count_worse(self, key: SortKey) -> Size { @keys.count(other => other > key) }
 
 fn SparseLevels.subtract_far(edit self, key: SortKey, tonnes: Int) {
   edit far = @far else panic("only what was added is subtracted")
@@ -63,21 +70,24 @@ fn SparseLevels.subtract_far(edit self, key: SortKey, tonnes: Int) {
   if far.is_empty() { @far = none }
 }
 
-// Moves the worse half of the list to the tree.
+// Moves the worse half of the lists to the tree.
 fn SparseLevels.spill(edit self) {
   var far = @far.take() else Box.of(SortedMap<SortKey, Int>.new())
-  for level in @near[..max_near / 2] { _ = far.put(level.key, level.tonnes) }
-  @near.remove_range(0, max_near / 2)
+  for at in 0..max_near / 2 { _ = far.put(@keys[at], @totals[at]) }
+  @keys.remove_range(0, max_near / 2)
+  @totals.remove_range(0, max_near / 2)
   @far = far
 }
 
-// Moves the best of the tree to the list, which has to be empty.
+// Moves the best of the tree to the lists, which have to be empty.
 fn SparseLevels.refill(edit self) {
   edit far = @far else return
-  while @near.size < max_near / 2 and far.pop_first() is some(entry) {
-    @near.push(Level { key: entry.key, tonnes: entry.value })
+  while @keys.size < max_near / 2 and far.pop_first() is some(entry) {
+    @keys.push(entry.key)
+    @totals.push(entry.value)
   }
 
-  @near.reverse()
+  @keys.reverse()
+  @totals.reverse()
   if far.is_empty() { @far = none }
 }
