@@ -4,8 +4,18 @@ import ladders { Desk, Event, Message, Outcome, Quote, Row, Side, max_price, max
 import random
 import ./model { Model }
 
-// Few prices make sources collide, and many ids fill the reserves.
-data Market { rng: random.Rng, routes: Int, prices: Int, ids: Int, numbers: List<Int> }
+// Few prices make sources collide, and many ids fill the reserves. Ids that are far apart need wide
+// tables, and a trend makes the reserves' windows move.
+data Market {
+  rng: random.Rng,
+  routes: Int,
+  prices: Int,
+  ids: Int,
+  id_step: Int,
+  trend: Int,
+  middle: Int = 0,
+  numbers: List<Int>,
+}
 
 fn Market.new(seed: u32) -> Market {
   var rng = random.new(seed)
@@ -13,7 +23,9 @@ fn Market.new(seed: u32) -> Market {
   prices = [3, 12, 40, 400][rng.below(4)]
   ids = [4, 30, 120][rng.below(3)]
   numbers = List.filled(1 + rng.below(5), 0)
-  Market { rng, routes, prices, ids, numbers }
+  id_step = [1, 1 << 15, 1 << 50][rng.below(3)]
+  trend = [0, 0, 1, -1][rng.below(4)]
+  Market { rng, routes, prices, ids, id_step, trend, numbers }
 }
 
 // Returns one of the edge cases once in a while, and otherwise the usual value.
@@ -21,11 +33,14 @@ fn Market.rarely(edit self, one_in: Int, edges: [Int], usual: Int) -> Int {
   if @rng.below(one_in) == 0 { edges[@rng.below(edges.size)] } else { usual }
 }
 
+fn Market.id(edit self) -> u64 { u64(@id_step * @rng.below(@ids)) }
+
 fn Market.quote(edit self) -> Quote {
-  price = @rarely(40, [max_price, -max_price], @rng.below(@prices) - @prices / 2)
+  @middle += @trend
+  price = @rarely(40, [max_price, -max_price], @middle + @rng.below(@prices) - @prices / 2)
   tonnes = @rarely(10, [0, max_tonnes, max_tonnes], 1 + @rng.below(3))
   Quote {
-    id: u64(@rng.below(@ids)),
+    id: @id(),
     route: @rarely(2000, [-1, @routes], @rng.below(@routes)),
     side: Side.all[@rng.below(2)],
     price: @rarely(2000, [max_price + 1, -max_price - 1], price),
@@ -43,7 +58,7 @@ fn Market.message(edit self, model: Model) -> Message {
   } else {
     match @rng.below(10) {
       0 => :heartbeat
-      1..=3 => :withdrawal(u64(@rng.below(@ids)))
+      1..=3 => :withdrawal(@id())
       else => :quote(@quote())
     }
   }
@@ -119,5 +134,20 @@ test "a batch has the effect of its messages one at a time" (seed: u32) {
     for route in 0..market.routes {
       for side in Side.all { expect desk.ladder(route, side) == model.ladder(route, side) }
     }
+  }
+}
+
+test "a batch reports the changes that its messages would one at a time" (seed: u32) {
+  var market = Market(seed), model = Model { routes: market.routes }
+  var batched = Desk(market.routes, market.numbers.size), single = copy batched
+  for size in [1, 2, 3, 10, 100] {
+    var batch = List<Message>()
+    for at in 0..size {
+      batch.push(market.message(model))
+      expect single.receive(batch[at]) == model.receive(batch[at])
+    }
+
+    _ = batched.receive_all(batch)
+    expect batched.take_changes() == single.take_changes()
   }
 }
