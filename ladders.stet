@@ -109,13 +109,11 @@ pub simd fn Desk.receive(edit self, message: Message) -> Outcome {
   spec is_next = message.number == (before.highest else 0) + 1
 
   // A repeated or late message changes nothing at all.
-  tested claim (result == :stale) == is_old
-  tested claim if is_old { identical(self, old self) }
+  claim (result == :stale) == is_old
+  claim if is_old { identical(self, old self) }
 
   // After a gap, nothing but a resend is applied.
-  tested claim if not is_old
-      and message.event is not :resend(_)
-      and (before.is_excluded or not is_next) {
+  claim if not is_old and message.event is not :resend(_) and (before.is_excluded or not is_next) {
     result != :applied and @is_excluded(message.source)
   }
 
