@@ -5,7 +5,6 @@
 
 pub module
 
-import hint
 import masks
 import cpu/simd512
 import ./core/books { Books }
@@ -224,7 +223,6 @@ inline fn Desk.withdraw(edit self, source: Size, id: u64) {
 }
 
 simd fn Desk.replace_quotes(edit self, source: Size, quotes: [Quote]) fails Reason {
-  hint.no_inline()
   var incoming = Quotes(quotes.size)
   for quote in quotes {
     placed = placement_of(quote, @route_count())
@@ -240,7 +238,6 @@ fn Desk.swap_quotes(edit self, source: Size, take incoming: Quotes) {
 }
 
 fn Desk.exclude(edit self, source: Size, reason: Reason) -> Outcome {
-  hint.no_inline()
   @sources[source].sequence.exclude()
   @swap_quotes(source, Quotes())
   :excluded(reason)

@@ -1,7 +1,6 @@
 // One side of one route: the total tonnage that all sources quote at each price. The best eight
 // prices are in a ladder, and the rest wait in reserve.
 
-import hint
 import ./ladder { Ladder, Lane, SortKey, depth, vacant }
 import ./merge { add_matching, merge_keys }
 import ./reserve { Reserve }
@@ -66,9 +65,8 @@ pub inline fn Book.merge(edit self, staged: Ladder) {
   @top = merged
 }
 
-// Few edits open or close a row, so this and `close_row` are kept out of their callers' loops.
+// Makes a new row. Few edits do that or close one, so neither is inlined into their loops.
 simd fn Book.open_row(edit self, at: Lane, key: SortKey, tonnes: Int) {
-  hint.no_inline()
   dropped = add_row(edit @top, at, key, tonnes) else return
   @reserve.follow(@top.keys[depth - 1])
   @reserve.adjust(dropped.key, dropped.tonnes)
@@ -76,7 +74,6 @@ simd fn Book.open_row(edit self, at: Lane, key: SortKey, tonnes: Int) {
 
 // Closes a row that has emptied, and promotes the best price in reserve to the last place.
 simd fn Book.close_row(edit self, at: Lane) {
-  hint.no_inline()
   next = @reserve.pop_best(@top.keys[depth - 1]) else return @top.close(at, vacant, 0)
   @top.close(at, next.key, next.tonnes)
   @reserve.follow(next.key)

@@ -1,6 +1,5 @@
 // One source's live quotes, by id, in the smallest kind of table that suits them.
 
-import hint
 import ./slots { Narrow, Placement, Wide }
 import ./table { Table, rebuilt }
 
@@ -51,7 +50,6 @@ pub inline fn Quotes.prefetch(self, id: u64) {
 }
 
 fn Quotes.put_slowly(edit self, id: u64, placed: Placement) -> Placement? {
-  hint.no_inline()
   if self is :narrow(table) and table.is_overrun() {
     self = :wide(rebuilt<Narrow, Wide>(table, max(table.room(), table.size())))
   }

@@ -3,7 +3,6 @@
 // Most of them are just behind its last row. So those have a window with a cell for each price,
 // where an edit needs no search. The window follows the ladder as the market moves.
 
-import hint
 import masks
 import ./ladder { SortKey, vacant }
 import ./sparse { Level, SparseLevels }
@@ -71,7 +70,6 @@ inline fn first_used(cells: Cells, from: Int) -> Int? {
 }
 
 fn Reserve.adjust_elsewhere(edit self, key: SortKey, change: Int) {
-  hint.no_inline()
   if change > 0 { @add_elsewhere(key, change) } else { @subtract_elsewhere(key, -change) }
 }
 
@@ -97,7 +95,6 @@ fn Reserve.subtract_elsewhere(edit self, key: SortKey, tonnes: Int) {
 
 // Finishes `pop_best`, given the level that it took from the window.
 fn Reserve.pop_best_with_rest(edit self, from_window: Level?) -> Level? {
-  hint.no_inline()
   best = @pop_rest_up_to(from_window?.key else vacant) else return from_window
   other = from_window else return best
   if other.key == best.key {
@@ -117,7 +114,6 @@ fn Reserve.pop_rest_up_to(edit self, limit: Int) -> Level? {
 
 // Takes out all that the old window holds or the new one covers, and adds it again.
 fn Reserve.move_window(edit self, first_key: WindowKey) {
-  hint.no_inline()
   var moved = List<Level>()
   if @cells.take() is some(cells) {
     for at, tonnes in cells {

@@ -2,8 +2,6 @@
 
 must not panic
 
-import hint
-
 pub type Verdict =
   | apply
   | stale  // Its number is no higher than one that has been seen.
@@ -39,7 +37,6 @@ pub inline fn Sequence.admit(edit self, number: u64, is_resend: Bool) -> Verdict
     return :apply
   }
 
-  hint.cold_path()
   if @highest is some(highest) and number <= highest { return :stale }
   follows = number > 0 and number - 1 == (@highest else 0)
 

@@ -4,7 +4,6 @@
 // few quotes that their group can't take spill into an ordinary Map, so no choice of ids can make
 // this much slower than a Map is.
 
-import hint
 import masks
 import ./slots { Placement, Slot, Stem, narrow_ids, tag_bits }
 
@@ -132,7 +131,6 @@ pub simd fn rebuilt<From: Slot, To: Slot>(from: Table<From>, count: Size) -> Tab
 }
 
 fn Table.remove_spilled(edit self, id: u64) -> Placement? {
-  hint.no_inline()
   placed = try @spilled.swap_remove(id)
   edit group = @groups[@address_of(id).group]
   if group.tags[spill_lane] != countless { group.tags[spill_lane] -= 1 }
