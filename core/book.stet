@@ -40,8 +40,8 @@ pub inline fn Book.adjust(edit self, key: SortKey, change: Int, keep: fn(Ladder)
 
 // Does the same if the key is too deep for the ladder, and otherwise returns false.
 pub inline fn Book.adjust_if_deep(edit self, key: SortKey, change: Int) -> Bool {
-  if key <= @top.keys[depth - 1] { return false }
-  @reserve.adjust(key, change)
+  if key <= @last_shown() { return false }
+  @adjust_reserve(key, change)
   true
 }
 
@@ -49,9 +49,9 @@ pub inline fn Book.adjust_if_deep(edit self, key: SortKey, change: Int) -> Bool 
 // ladder, which has to be passed to `merge` before the book is edited in any other way.
 pub inline fn Book.stage(edit self, edit staged: Ladder, key: SortKey, tonnes: Int) {
   if @adjust_if_deep(key, tonnes) { return }
-  at = staged.place_of(key) else return @reserve.adjust(key, tonnes)
+  at = staged.place_of(key) else return @adjust_reserve(key, tonnes)
   dropped = add_row(edit staged, at, key, tonnes) else return
-  @reserve.adjust(dropped.key, dropped.tonnes)
+  @adjust_reserve(dropped.key, dropped.tonnes)
 }
 
 // Merges a source's ladder with that of the other sources, and keeps what's left over in reserve.
@@ -59,22 +59,37 @@ pub inline fn Book.merge(edit self, staged: Ladder) {
   var merged = Ladder { keys: merge_keys(@top.keys, staged.keys) }
   add_matching(edit merged, @top)
   add_matching(edit merged, staged)
-  @reserve.follow(merged.keys[depth - 1])
-  reserve_rows_after(merged.keys[depth - 1], @top, edit @reserve)
-  reserve_rows_after(merged.keys[depth - 1], staged, edit @reserve)
-  @top = merged
+  others = replace(edit @top, merged)
+  @reserve.follow_now(@last_shown())
+  @reserve_hidden_rows(others)
+  @reserve_hidden_rows(staged)
+}
+
+inline fn Book.last_shown(self) -> i32 { @top.keys[depth - 1] }
+
+inline fn Book.adjust_reserve(edit self, key: SortKey, change: Int) {
+  @reserve.adjust(key, change, @last_shown())
+}
+
+// Adds to the reserve those of a ladder's rows that are too deep to be shown.
+inline fn Book.reserve_hidden_rows(edit self, ladder: Ladder) {
+  for at in reverse 0..depth {
+    if SortKey.of(ladder.keys[at]) is some(key) and not @adjust_if_deep(key, ladder.tonnes[at]) {
+      return
+    }
+  }
 }
 
 // Makes a new row. Few edits do that or close one, so neither is inlined into their loops.
 simd fn Book.open_row(edit self, at: Lane, key: SortKey, tonnes: Int) {
-  dropped = add_row(edit @top, at, key, tonnes) else return
-  @reserve.follow(@top.keys[depth - 1])
-  @reserve.adjust(dropped.key, dropped.tonnes)
+  dropped = add_row(edit @top, at, key, tonnes)
+  @reserve.follow(@last_shown())
+  if dropped is some(level) { @adjust_reserve(level.key, level.tonnes) }
 }
 
 // Closes a row that has emptied, and promotes the best price in reserve to the last place.
 simd fn Book.close_row(edit self, at: Lane) {
-  next = @reserve.pop_best(@top.keys[depth - 1]) else return @top.close(at, vacant, 0)
+  next = @reserve.pop_best(@last_shown()) else return @top.close(at, vacant, 0)
   @top.close(at, next.key, next.tonnes)
   @reserve.follow(next.key)
 }
@@ -89,11 +104,4 @@ inline fn add_row(edit ladder: Ladder, at: Lane, key: SortKey, tonnes: Int) -> L
   (last_key, last_tonnes) = (ladder.keys[depth - 1], ladder.tonnes[depth - 1])
   ladder.open(at, key, tonnes)
   Level { key: try SortKey.of(last_key), tonnes: last_tonnes }
-}
-
-inline fn reserve_rows_after(last_shown: i32, ladder: Ladder, edit reserve: Reserve) {
-  for at in reverse 0..depth {
-    if ladder.keys[at] <= last_shown { return }
-    if SortKey.of(ladder.keys[at]) is some(key) { reserve.adjust(key, ladder.tonnes[at]) }
-  }
 }

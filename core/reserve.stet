@@ -13,30 +13,36 @@ const width = 128
 // again either way before the window has to move.
 const margin = 16
 
+// After a move, the window stays put until it has been asked to follow this many times. Otherwise
+// a last row that jumps to and fro over a gap would move it with every message.
+const patience = 128
+
 // How many cells are searched at once.
 const block = 16
 
-type WindowKey = Int where -(1 << 31) - margin <= it <= vacant
 type Cells = [u32; width]
 
 // The total at a key is what its cell holds, if it has one, plus what `rest` holds.
 pub type Reserve {
-  first_key: WindowKey = vacant,    // The key of the first cell.
+  first_key: i32 = vacant,          // The key of the first cell.
+  wait: u8 = 0,                     // How many more times it stays put.
   cells: Box<Cells>? = none,        // A market whose prices are far apart never needs these.
   rest: Box<SparseLevels>? = none,  // What's outside the window, or too much for a cell.
 }
 
 pub fn Reserve.new() -> Reserve { Reserve {} }
 
-// Adds tonnage, or with a negative change takes away some that was added before.
-pub inline fn Reserve.adjust(edit self, key: SortKey, change: Int) {
-  if not @adjust_cell(key, change) { @adjust_elsewhere(key, change) }
+// Adds tonnage, or with a negative change takes away some that was added before. The ladder's last
+// key says where the window should be, and has no effect on any total.
+pub inline fn Reserve.adjust(edit self, key: SortKey, change: Int, last_shown: i32) {
+  if not @adjust_cell(key, change) { @adjust_elsewhere(key, change, last_shown) }
 }
 
 // Removes and returns the best level. No key in reserve may be as good as `last_shown`.
 pub inline fn Reserve.pop_best(edit self, last_shown: i32) -> Level? {
+  from = @cell_of(last_shown)
   var best: Level? = none
-  if edit @cells is some(cells) and first_used(cells, last_shown - @first_key) is some(at) {
+  if edit @cells is some(cells) and first_used(cells, from) is some(at) {
     best = Level { key: SortKey(@first_key + at), tonnes: cells[at] }
     cells[at] = 0
   }
@@ -44,14 +50,31 @@ pub inline fn Reserve.pop_best(edit self, last_shown: i32) -> Level? {
   if @rest is none { best } else { @pop_best_with_rest(best) }
 }
 
-// Keeps the window just behind the ladder's last row.
+// Call this when the ladder's last row changes, to keep the window just behind it.
 pub inline fn Reserve.follow(edit self, last_shown: i32) {
-  if not 0 <= last_shown - @first_key <= 2 * margin { @move_window(Int(last_shown) - margin) }
+  if @wait > 0 {
+    @wait -= 1
+  } else if @is_out_of_place(last_shown) {
+    @move_window(last_shown)
+    @wait = patience
+  }
 }
+
+// Does the same without waiting, for a caller whose own work outweighs a move.
+pub inline fn Reserve.follow_now(edit self, last_shown: i32) {
+  if @is_out_of_place(last_shown) { @move_window(last_shown) }
+}
+
+inline fn Reserve.is_out_of_place(self, last_shown: i32) -> Bool {
+  not 0 <= @cell_of(last_shown) <= 2 * margin
+}
+
+// The result is outside the window if the key is.
+inline fn Reserve.cell_of(self, key: i32) -> Int { Int(key) - @first_key }
 
 // Returns false, and changes nothing, if the key has no cell or the result wouldn't fit in it.
 inline fn Reserve.adjust_cell(edit self, key: SortKey, change: Int) -> Bool {
-  at = key - @first_key
+  at = @cell_of(key)
   if not 0 <= at < width { return false }
   edit cells = @cells else return false
   cells[at] = u32.of(cells[at] + change) else return false
@@ -69,23 +92,21 @@ inline fn first_used(cells: Cells, from: Int) -> Int? {
   none
 }
 
-fn Reserve.adjust_elsewhere(edit self, key: SortKey, change: Int) {
-  if change > 0 { @add_elsewhere(key, change) } else { @subtract_elsewhere(key, -change) }
+fn Reserve.adjust_elsewhere(edit self, key: SortKey, change: Int, last_shown: i32) {
+  if change > 0 { @add(key, change) } else { @subtract_elsewhere(key, -change) }
+  @follow(last_shown)
 }
 
-fn Reserve.add_elsewhere(edit self, key: SortKey, tonnes: Int) {
-  if @cells is none and 0 <= key - @first_key < width {
-    @cells = Box.of([u32(0); width])
-    if @adjust_cell(key, tonnes) { return }
-  }
-
+fn Reserve.add(edit self, key: SortKey, tonnes: Int) {
+  if @cells is none and 0 <= @cell_of(key) < width { @cells = Box.of([u32(0); width]) }
+  if @adjust_cell(key, tonnes) { return }
   if @rest is none { @rest = Box.of(SparseLevels()) }
   if edit @rest is some(rest) { rest.add(key, tonnes) }
 }
 
 fn Reserve.subtract_elsewhere(edit self, key: SortKey, tonnes: Int) {
   var owed = tonnes
-  at = key - @first_key
+  at = @cell_of(key)
   if 0 <= at < width and edit @cells is some(cells) { owed -= replace(edit cells[at], 0) }
 
   edit rest = @rest else panic("only what was added is subtracted")
@@ -101,7 +122,7 @@ fn Reserve.pop_best_with_rest(edit self, from_window: Level?) -> Level? {
     return Level { key: best.key, tonnes: best.tonnes + other.tonnes }
   }
 
-  @adjust(other.key, other.tonnes)
+  @add(other.key, other.tonnes)
   best
 }
 
@@ -113,7 +134,7 @@ fn Reserve.pop_rest_up_to(edit self, limit: Int) -> Level? {
 }
 
 // Takes out all that the old window holds or the new one covers, and adds it again.
-fn Reserve.move_window(edit self, first_key: WindowKey) {
+fn Reserve.move_window(edit self, last_shown: i32) {
   var moved = List<Level>()
   if @cells.take() is some(cells) {
     for at, tonnes in cells {
@@ -121,7 +142,7 @@ fn Reserve.move_window(edit self, first_key: WindowKey) {
     }
   }
 
-  @first_key = first_key
-  while @pop_rest_up_to(first_key + width - 1) is some(level) { moved.push(level) }
-  for level in reverse moved { @adjust(level.key, level.tonnes) }
+  @first_key = last_shown.saturating_sub(margin)
+  while @pop_rest_up_to(Int(@first_key) + width - 1) is some(level) { moved.push(level) }
+  for level in reverse moved { @add(level.key, level.tonnes) }
 }
