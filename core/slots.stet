@@ -32,6 +32,8 @@ pub Narrow is Slot {
   fn blank() -> Narrow { Narrow { bits: 0 } }
 
   fn pack(stem: Stem, placed: Placement) -> Narrow? {
+    claim if result is some(slot) { slot.stem() == stem and slot.placement() == placed }
+
     Placement { book, key, tonnes } = placed
     if tonnes >= 1 << 20 or stem >= 1 << 14 or book >= 1 << 12 { return none }
     if not -(1 << 17) <= key < 1 << 17 { return none }
@@ -56,6 +58,8 @@ pub Wide is Slot {
   fn blank() -> Wide { Wide { stem_and_book: 0, key: 0, tonnes: 0 } }
 
   fn pack(stem: Stem, placed: Placement) -> Wide? {
+    claim if result is some(slot) { slot.stem() == stem and slot.placement() == placed }
+
     Placement { book, key, tonnes } = placed
     if book >= 1 << tag_bits { return none }
     Wide { stem_and_book: (stem << tag_bits) | u64(book), key, tonnes }
