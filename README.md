@@ -36,16 +36,33 @@ That prints `route 7, bid row 0: 340000 t at 2410`. demo/main.stet is a longer s
 Each source numbers its messages from 1. Prices are whole numbers within ±2,147,483,646, and a quote has up to 4,294,967,295 tonnes. A quote outside those limits, or for a route that the desk doesn't have, excludes its source as a gap would. So if you only follow some routes, pass the other quotes on as withdrawals of their ids, and leave them out of resends.
 
 ## How it works
-Each source has an eight-row ladder for each side of each route, with its deeper prices in a sorted reserve. A message edits that ladder and the combined one, with vector shuffles that open or close a place. When a source drops out or resends, a bitonic network merges the sources' ladders again. The code for all that is in core/.
+Each side of each route has one eight-row ladder, with the totals of all sources. A message edits it with vector shuffles that open or close a place. The deeper prices wait in a reserve, which has a cell for each of the hundred or so prices just behind the ladder, and keeps any others sorted. When a source resends, its own ladders are built, and a bitonic network merges each with that of the other sources.
 
-These are the times from bench/main.stet, on one core of a shared 2 GHz Xeon with AVX2. Each message goes to a random route, and the times include taking the changes.
+Each source's quotes are in a hash table. An ordinary quote takes about 15 bytes there, and a source with scattered ids or very large numbers takes about 26. The code for all that is in core/.
+
+## Speed
+These times are from one core of a shared 2.1 GHz Xeon with AVX-512, and include taking the changes. They vary by about a fifth from run to run. With only AVX2, add about 5%.
+
+bench/busy_desk.stet plays 20 million messages from 6 sources over 600 routes, with 118,000 live quotes and about 100 resends. That takes 1.3 s, and the desk holds 2.9 MB.
+
+| Feed | A message, singly | In batches of 10 to 200 |
+|-|-:|-:|
+| The usual one, with prices in cents and ids that count up | 70 ns | 60 ns |
+| The same, with `take_changes` in place of `take_changes_into` | 78 ns | 65 ns |
+| Random 64-bit ids | 85 ns | 70 ns |
+| Prices that keep rising | 70 ns | 60 ns |
+| Prices in steps of 1,000 | 135 ns | 130 ns |
+
+So it pays to give prices in the coarsest unit that they're quoted in.
+
+In bench/main.stet, each message goes to a random route.
 
 | Routes | Sources | Live quotes, at most | A message, singly | In batches of 100 | One source's resend |
 |-:|-:|-:|-:|-:|-:|
-| 500 | 6 | 24,000 | 150 ns | 150 ns | 0.5 ms |
-| 500 | 6 | 150,000 | 340 ns | 230 ns | 1.6 ms |
-| 900 | 12 | 1,080,000 | 800 ns | 400 ns | 8 ms |
-| 1 | 2 | 1,000,000 | 2,400 ns | 2,200 ns | 470 ms |
+| 500 | 6 | 24,000 | 70 ns | 75 ns | 0.3 ms |
+| 500 | 6 | 150,000 | 50 ns | 50 ns | 1 ms |
+| 900 | 12 | 1,080,000 | 100 ns | 85 ns | 4 ms |
+| 1 | 2 | 1,000,000 | 1,400 ns | 1,400 ns | 400 ms |
 
 ## What's proved
 - `receive` calls a message stale exactly when its number is no higher than the highest recorded for its source, and then changes nothing.
@@ -53,9 +70,10 @@ These are the times from bench/main.stet, on one core of a shared 2 GHz Xeon wit
 - In a sorted ladder, the search finds a price's right place. Opening or closing a place moves the other rows intact.
 - Given two sorted rows of prices, the merge network returns the best eight, in order and once each. A source's tonnage is added to the row with the same price, and to no row whose price it lacks.
 - The range check accepts exactly the quotes within the limits above.
+- A quote that's packed into a hash table's slot unpacks to the numbers that went in.
 - Comparing two ladders marks exactly the rows that differ.
 
 ## What's only tested
-That those parts add up to the right ladders is tested, on random sessions against a plain sort of all live quotes (tests/model.tests), and on two million messages over 500 routes (test/full_size.stet). That covers the order and totals of the rows, promotion from reserve, taking an excluded source's quotes off the ladders, resends, batches and the list of changes.
+That those parts add up to the right ladders is tested, on random sessions against a plain sort of all live quotes (tests/model.tests), and on two million messages over 500 routes (test/full_size.stet). That covers finding a quote by its id, the order and totals of the rows, promotion from reserve, taking an excluded source's quotes off the ladders, resends, batches and the list of changes. test/busy_desk.stet also checks that a million messages of each feed above give the changes that they did before the package was tuned.
 
 Totals are 64-bit, and are checked at run time, so they never wrap. Passing a source that the desk doesn't have panics, and so does asking for the ladder of an unknown route.

@@ -121,7 +121,7 @@ pub simd fn Desk.receive(edit self, message: Message) -> Outcome {
 }
 
 // Does the same as calling `receive` on each message in turn, and returns their outcomes. It's
-// faster, because it loads what several messages need from memory at once.
+// faster in a large market, because it starts loading what a message needs before its turn comes.
 pub simd fn Desk.receive_all(edit self, messages: [Message]) -> List<Outcome> {
   require messages.all(message => 0 <= message.source < @source_count())
 
