@@ -120,3 +120,41 @@ test "a source that's reset can start its numbers again, with a resend" {
   expect desk.send(0, 2, :resend([bid(3, 92, 5)])) == :applied
   expect desk.pairs(:bid) == [(92, 5)]
 }
+
+test "changes are added after what the caller's list already has" {
+  var desk = Desk(1, 1), changes = List<Change>()
+  expect desk.send(0, 1, :quote(bid(1, 90, 5))) == :applied
+  desk.take_changes_into(edit changes)
+  expect desk.send(0, 2, :withdrawal(1)) == :applied
+  for _ in 0..each(1, 2) { desk.take_changes_into(edit changes) }
+  expect changes == [
+    Change { route: 0, side: :bid, position: 0, row: Row { price: 90, tonnes: 5 } },
+    Change { route: 0, side: :bid, position: 0, row: none },
+  ]
+}
+
+// A narrow slot has room for 2,048 routes, and a wide one for 16,384.
+test "each route of a very large desk keeps its own quotes" {
+  routes = 16_400
+  first_id: u64 = each(u64(0), 1 << 63)
+  quotes = List.filled_by(routes, route => Quote {
+    ..offer(first_id + u64(route), route, 1 + route),
+    route,
+  })
+
+  var desk = Desk(routes, 1)
+  expect desk.send(0, 1, :resend(quotes)) == :applied
+  expect desk.take_changes() == quotes.map(quote => Change {
+    route: quote.route,
+    side: :offer,
+    position: 0,
+    row: Row { price: quote.price, tonnes: quote.tonnes },
+  })
+
+  for at, quote in quotes {
+    expect desk.ladder(quote.route, :offer) == [Row { price: quote.price, tonnes: quote.tonnes }]
+    expect desk.send(0, u64(2 + at), :withdrawal(quote.id)) == :applied
+    expect desk.take_changes()
+      == [Change { route: quote.route, side: :offer, position: 0, row: none }]
+  }
+}

@@ -9,6 +9,7 @@ import ./model { Model }
 data Market {
   rng: random.Rng,
   routes: Int,
+  quoted_routes: List<Int>,
   prices: Int,
   ids: Int,
   id_step: Int,
@@ -25,7 +26,13 @@ fn Market.new(seed: u32) -> Market {
   numbers = List.filled(1 + rng.below(5), 0)
   id_step = [1, 1 << 15, 1 << 50][rng.below(3)]
   trend = [0, 0, 1, -1][rng.below(4)]
-  Market { rng, routes, prices, ids, id_step, trend, numbers }
+  quoted_routes = List.filled_by(routes, route => route)
+  Market { rng, routes, quoted_routes, prices, ids, id_step, trend, numbers }
+}
+
+// Its quotes are for routes on either side of the highest that each kind of slot can hold.
+fn Market.large(seed: u32) -> Market {
+  Market { ..Market(seed), routes: 16_385, quoted_routes: [0, 2047, 2048, 16_383, 16_384] }
 }
 
 // Returns one of the edge cases once in a while, and otherwise the usual value.
@@ -41,7 +48,7 @@ fn Market.quote(edit self) -> Quote {
   tonnes = @rarely(10, [0, max_tonnes, max_tonnes], 1 + @rng.below(3))
   Quote {
     id: @id(),
-    route: @rarely(2000, [-1, @routes], @rng.below(@routes)),
+    route: @rarely(2000, [-1, @routes], @quoted_routes[@rng.below(@quoted_routes.size)]),
     side: Side.all[@rng.below(2)],
     price: @rarely(2000, [max_price + 1, -max_price - 1], price),
     tonnes: @rarely(2000, [-1, max_tonnes + 1], tonnes),
@@ -95,11 +102,11 @@ test "after each message, every ladder is the top of a plain sort" (seed: u32) {
   }
 }
 
-test "a screen that applies the changes stays right, and is sent nothing that it has" (seed: u32) {
-  var market = Market(seed), screen = Map<(Int, Side, Int), Row>()
-  var desk = Desk(market.routes, market.numbers.size), model = Model { routes: market.routes }
+fn Market.play_to_screen(edit self) {
+  var screen = Map<(Int, Side, Int), Row>()
+  var desk = Desk(@routes, @numbers.size), model = Model { routes: @routes }
   for _ in 0..80 {
-    for _ in 0..market.rarely(4, [0, 3, 20], 1) { market.step(edit desk, edit model) }
+    for _ in 0..@rarely(4, [0, 3, 20], 1) { @step(edit desk, edit model) }
 
     var seen = Set<(Int, Side, Int)>()
     for change in desk.take_changes() {
@@ -110,14 +117,26 @@ test "a screen that applies the changes stays right, and is sent nothing that it
     }
 
     var expected = Map<(Int, Side, Int), Row>()
-    for route in 0..market.routes {
+    for route in @quoted_routes {
       for side in Side.all {
+        expect desk.ladder(route, side) == model.ladder(route, side)
         for position, row in model.ladder(route, side) { expected[(route, side, position)] = row }
       }
     }
 
     expect screen == expected
   }
+}
+
+test "a screen that applies the changes stays right, and is sent nothing that it has" (seed: u32) {
+  var market = Market(seed)
+  market.play_to_screen()
+}
+
+test "so does the screen of a desk whose routes outgrow the packed slots" (seed: u32) {
+  set_time_limit(120s)
+  var market = Market.large(seed)
+  market.play_to_screen()
 }
 
 test "a batch has the effect of its messages one at a time" (seed: u32) {
