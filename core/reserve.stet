@@ -22,7 +22,6 @@ const block = 16
 
 type Cells = [u32; width]
 
-// The total at a key is what its cell holds, if it has one, plus what `rest` holds.
 pub type Reserve {
   first_key: i32 = vacant,          // The key of the first cell.
   wait: u8 = 0,                     // How many more times it stays put.
@@ -30,16 +29,61 @@ pub type Reserve {
   rest: Box<SparseLevels>? = none,  // What's outside the window, or too much for a cell.
 }
 
-pub fn Reserve.new() -> Reserve { Reserve {} }
+pub spec fn Reserve.total_at(self, key: SortKey) -> Int {
+  claim result >= 0
+
+  @in_window(key) + if @rest is some(rest) { rest.total_at(key) } else { 0 }
+}
+
+spec fn Reserve.in_window(self, key: SortKey) -> Int {
+  at = key - @first_key
+  if @cells is some(cells) and 0 <= at < width { cells[at] } else { 0 }
+}
+
+// The total at one key differs by `change`, and all others are the same.
+spec fn is_adjusted(before: Reserve, after: Reserve, key: SortKey, change: Int) -> Bool {
+  every other: SortKey {
+    after.total_at(other) == before.total_at(other) + if other == key { change } else { 0 }
+  }
+}
+
+spec fn has_same_totals(before: Reserve, after: Reserve) -> Bool {
+  every key: SortKey { after.total_at(key) == before.total_at(key) }
+}
+
+pub fn Reserve.new() -> Reserve {
+  claim every key: SortKey { result.total_at(key) == 0 }
+
+  Reserve {}
+}
 
 // Adds tonnage, or with a negative change takes away some that was added before. The ladder's last
 // key says where the window should be, and has no effect on any total.
 pub inline fn Reserve.adjust(edit self, key: SortKey, change: Int, last_shown: i32) {
+  proved require change != 0 and @total_at(key) + change >= 0
+  claim is_adjusted(old self, self, key, change)
+
   if not @adjust_cell(key, change) { @adjust_elsewhere(key, change, last_shown) }
 }
 
 // Removes and returns the best level. No key in reserve may be as good as `last_shown`.
 pub inline fn Reserve.pop_best(edit self, last_shown: i32) -> Level? {
+  proved require every key: SortKey {
+    if key <= last_shown { @total_at(key) == 0 }
+  }
+
+  claim if result is some(best) {
+    best.tonnes == (old self).total_at(best.key) and best.tonnes > 0
+  }
+
+  claim every key: SortKey {
+    @total_at(key) == if result?.key == key { 0 } else { (old self).total_at(key) }
+  }
+
+  claim every key: SortKey {
+    if key <= (result?.key else vacant) { @total_at(key) == 0 }
+  }
+
   from = @cell_of(last_shown)
   var best: Level? = none
   if edit @cells is some(cells) and first_used(cells, from) is some(at) {
@@ -52,6 +96,8 @@ pub inline fn Reserve.pop_best(edit self, last_shown: i32) -> Level? {
 
 // Call this when the ladder's last row changes, to keep the window just behind it.
 pub inline fn Reserve.follow(edit self, last_shown: i32) {
+  claim has_same_totals(old self, self)
+
   if @wait > 0 {
     @wait -= 1
   } else if @is_out_of_place(last_shown) {
@@ -62,6 +108,8 @@ pub inline fn Reserve.follow(edit self, last_shown: i32) {
 
 // Does the same without waiting, for a caller whose own work outweighs a move.
 pub inline fn Reserve.follow_now(edit self, last_shown: i32) {
+  claim has_same_totals(old self, self)
+
   if @is_out_of_place(last_shown) { @move_window(last_shown) }
 }
 
@@ -83,6 +131,9 @@ inline fn Reserve.adjust_cell(edit self, key: SortKey, change: Int) -> Bool {
 
 // Returns the first cell that has tonnage. Those before `from` have to be empty.
 inline fn first_used(cells: Cells, from: Int) -> Int? {
+  claim if result is some(at) { 0 <= at < width and cells[at] != 0 }
+  claim every at in max(from, 0)..(result else width) { cells[at] == 0 }
+
   for start in max(from, 0)..width by block {
     at = min(start, width - block)
     used = masks.bitmask_x16(k => cells[at + k] != 0)
@@ -93,11 +144,18 @@ inline fn first_used(cells: Cells, from: Int) -> Int? {
 }
 
 fn Reserve.adjust_elsewhere(edit self, key: SortKey, change: Int, last_shown: i32) {
+  proved require change != 0 and @total_at(key) + change >= 0
+  proved require change > 0 or @in_window(key) + change < 0
+  claim is_adjusted(old self, self, key, change)
+
   if change > 0 { @add(key, change) } else { @subtract_elsewhere(key, -change) }
   @follow(last_shown)
 }
 
 fn Reserve.add(edit self, key: SortKey, tonnes: Int) {
+  proved require tonnes > 0
+  claim is_adjusted(old self, self, key, tonnes)
+
   if @cells is none and 0 <= @cell_of(key) < width { @cells = Box.of([u32(0); width]) }
   if @adjust_cell(key, tonnes) { return }
   if @rest is none { @rest = Box.of(SparseLevels()) }
@@ -105,6 +163,9 @@ fn Reserve.add(edit self, key: SortKey, tonnes: Int) {
 }
 
 fn Reserve.subtract_elsewhere(edit self, key: SortKey, tonnes: Int) {
+  proved require @in_window(key) < tonnes <= @total_at(key)
+  claim is_adjusted(old self, self, key, -tonnes)
+
   var owed = tonnes
   at = @cell_of(key)
   if 0 <= at < width and edit @cells is some(cells) { owed -= replace(edit cells[at], 0) }
@@ -116,6 +177,8 @@ fn Reserve.subtract_elsewhere(edit self, key: SortKey, tonnes: Int) {
 
 // Finishes `pop_best`, given the level that it took from the window.
 fn Reserve.pop_best_with_rest(edit self, from_window: Level?) -> Level? {
+  proved require if from_window is some(level) { level.tonnes > 0 }
+
   best = @pop_rest_up_to(from_window?.key else vacant) else return from_window
   other = from_window else return best
   if other.key == best.key {
@@ -135,14 +198,39 @@ fn Reserve.pop_rest_up_to(edit self, limit: Int) -> Level? {
 
 // Takes out all that the old window holds or the new one covers, and adds it again.
 fn Reserve.move_window(edit self, last_shown: i32) {
+  claim has_same_totals(old self, self)
+
   var moved = List<Level>()
   if @cells.take() is some(cells) {
     for at, tonnes in cells {
+      invariant moved.all(level => level.tonnes > 0)
+      invariant every key: SortKey {
+        total_in(moved, key) == if key - @first_key < at { (old self).in_window(key) } else { 0 }
+      }
+
       if tonnes != 0 { moved.push(Level { key: SortKey(@first_key + at), tonnes }) }
     }
   }
 
   @first_key = last_shown.saturating_sub(margin)
-  while @pop_rest_up_to(Int(@first_key) + width - 1) is some(level) { moved.push(level) }
-  for level in reverse moved { @add(level.key, level.tonnes) }
+  while @pop_rest_up_to(Int(@first_key) + width - 1) is some(level) {
+    invariant moved.all(other => other.tonnes > 0)
+    invariant every key: SortKey {
+      @total_at(key) + total_in(moved, key) == (old self).total_at(key)
+    }
+
+    moved.push(level)
+  }
+
+  for at, level in reverse moved {
+    invariant every key: SortKey {
+      @total_at(key) + total_in(moved[..at], key) == (old self).total_at(key)
+    }
+
+    @add(level.key, level.tonnes)
+  }
+}
+
+spec fn total_in(levels: [Level], key: SortKey) -> Int {
+  levels.sum(level => if level.key == key { level.tonnes } else { 0 })
 }
