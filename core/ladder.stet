@@ -16,12 +16,30 @@ pub type Lane = Int where 0 <= it < depth
 // A key for each row.
 pub type Keys = [i32; depth]
 
-// The keys rise, and the rows that aren't in use come last, with no tonnage.
 pub data Ladder { keys: Keys = [vacant; depth], tonnes: [Int; depth] = [0; depth] }
 
 pub spec fn are_in_order(keys: Keys) -> Bool {
   every k in 1..depth { keys[k - 1] < keys[k] or keys[k] == vacant }
 }
+
+// The keys rise, and the rows that aren't in use come last. Only those have no tonnage.
+pub spec fn Ladder.is_valid(self) -> Bool {
+  are_in_order(@keys) and every k in 0..depth { @is_valid_row(k) }
+}
+
+pub spec fn Ladder.is_valid_row(self, at: Lane) -> Bool {
+  if @keys[at] == vacant { @tonnes[at] == 0 } else { @tonnes[at] > 0 }
+}
+
+pub spec fn Ladder.is_place_of(self, key: i32, at: Lane) -> Bool {
+  every k in 0..depth { (@keys[k] < key) == (k < at) }
+}
+
+pub spec fn Ladder.total_at(self, key: SortKey) -> Int {
+  if @keys.find(key) is some(at) { @tonnes[at] } else { 0 }
+}
+
+pub inline fn Ladder.last_key(self) -> i32 { @keys[depth - 1] }
 
 // Returns the row where a key is or would go, or none if every row is better.
 pub inline fn Ladder.place_of(self, key: i32) -> Lane? {

@@ -1,6 +1,6 @@
 // Merges ladders with a fixed network of comparisons, which has no branches.
 
-import ./ladder { Keys, Ladder, are_in_order, depth, vacant }
+import ./ladder { Keys, Ladder, SortKey, are_in_order, depth, vacant }
 
 // For each mask of lanes, the lanes that it has, lowest first, padded with `depth`.
 const lanes_by_mask: List<[u32; depth]> = List.filled_by(1 << depth, mask => lanes_of(mask))
@@ -13,15 +13,31 @@ spec fn are_best_of(best: Keys, a: Keys, b: Keys) -> Bool {
     and b.all(key => best.has(key) or key > best[depth - 1])
 }
 
+// Returns the best eight rows of both ladders together, each with the total of their tonnages.
+pub inline fn merge_ladders(a: Ladder, b: Ladder) -> Ladder {
+  proved require a.is_valid() and b.is_valid()
+  claim result.is_valid() and result.last_key() <= min(a.last_key(), b.last_key())
+  claim every key: SortKey {
+    result.total_at(key)
+      == if key <= result.last_key() { a.total_at(key) + b.total_at(key) } else { 0 }
+  }
+
+  var merged = Ladder { keys: merge_keys(a.keys, b.keys) }
+  prove every k in 0..depth { merged.keys[k] <= a.keys[k] and merged.keys[k] <= b.keys[k] }
+  add_matching(edit merged, a)
+  add_matching(edit merged, b)
+  merged
+}
+
 // Returns the best eight keys that are in either row, each of them once.
-pub inline fn merge_keys(a: Keys, b: Keys) -> Keys {
+inline fn merge_keys(a: Keys, b: Keys) -> Keys {
   claim if are_in_order(a) and are_in_order(b) { are_best_of(result, a, b) }
 
   merge_disjoint(a, pack(b, lanes_not_in(b, a)))
 }
 
 // Adds to each row of `total` the tonnage that `part` has at the same key.
-pub inline fn add_matching(edit total: Ladder, part: Ladder) {
+inline fn add_matching(edit total: Ladder, part: Ladder) {
   claim total.keys == old total.keys
   claim if are_in_order(part.keys) {
     every k in 0..depth {
@@ -35,6 +51,14 @@ pub inline fn add_matching(edit total: Ladder, part: Ladder) {
 
   claim every k in 0..depth {
     part.keys.has(total.keys[k]) or total.tonnes[k] == (old total.tonnes)[k]
+  }
+
+  claim if part.is_valid() {
+    every k in 0..depth {
+      total.tonnes[k]
+        == (old total.tonnes)[k]
+          + if SortKey.of(total.keys[k]) is some(key) { part.total_at(key) } else { 0 }
+    }
   }
 
   var matched = [0; depth]
