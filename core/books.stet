@@ -36,18 +36,20 @@ inline fn Books.adjust(edit self, book: Size, key: SortKey, change: Int) {
 pub simd fn Books.swap_source(edit self, outgoing: Quotes, incoming: Quotes) {
   simd512.enable()
   var is_affected = List.filled(@books.size, false), still_shown = List<Placement>()
-  outgoing.each(placed => {
+  var leaving = outgoing.walk()
+  while outgoing.next(edit leaving) is some(placed) {
     is_affected[placed.book] = true
     if not @books[placed.book].adjust_if_deep(placed.key, -Int(placed.tonnes)) {
       still_shown.push(placed)
     }
-  })
+  }
 
   var staged = List.filled(if incoming.is_empty() { 0 } else { @books.size }, Ladder {})
-  incoming.each(placed => {
+  var arriving = incoming.walk()
+  while incoming.next(edit arriving) is some(placed) {
     is_affected[placed.book] = true
     @books[placed.book].stage(edit staged[placed.book], placed.key, placed.tonnes)
-  })
+  }
 
   // The books are touched in order, so that the report doesn't depend on how ids are hashed.
   for index, edit book in @books {

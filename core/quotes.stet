@@ -1,7 +1,7 @@
 // One source's live quotes, by id, in the smallest kind of table that suits them.
 
 import ./slots { Narrow, Placement, Wide }
-import ./table { Table, rebuilt }
+import ./table { Table, Walk, rebuilt }
 
 pub type Quotes = narrow(Table<Narrow>) | wide(Table<Wide>)
 
@@ -34,12 +34,21 @@ pub inline fn Quotes.remove(edit self, id: u64) -> Placement? {
   }
 }
 
-// Calls `visit` with each quote's placement, in no useful order.
-pub inline fn Quotes.each(self, visit: fn(Placement)) {
+pub fn Quotes.walk(self) -> Walk {
   match self {
-    :narrow(table) => table.each((_, placed) => visit(placed))
-    :wide(table) => table.each((_, placed) => visit(placed))
+    :narrow(table) => table.walk()
+    :wide(table) => table.walk()
   }
+}
+
+// Returns the placement of the walk's next quote, in no useful order.
+pub inline fn Quotes.next(self, edit walk: Walk) -> Placement? {
+  (_, placed) = try match self {
+    :narrow(table) => table.next(edit walk)
+    :wide(table) => table.next(edit walk)
+  }
+
+  placed
 }
 
 pub inline fn Quotes.prefetch(self, id: u64) {

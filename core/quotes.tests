@@ -2,8 +2,8 @@ import random
 import ./ladder { SortKey }
 
 fn Quotes.placements(self) -> List<(Int, Int, Int)> {
-  var found = List<(Int, Int, Int)>()
-  @each(placed => found.push((placed.book, placed.key, placed.tonnes)))
+  var found = List<(Int, Int, Int)>(), walk = @walk()
+  while @next(edit walk) is some(placed) { found.push((placed.book, placed.key, placed.tonnes)) }
   found.sorted()
 }
 

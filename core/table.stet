@@ -106,27 +106,43 @@ pub inline fn Table.remove(edit self, id: u64) -> Placement? {
   if group.tags[spill_lane] == 0 { none } else { @remove_spilled(id) }
 }
 
-// Calls `visit` with each quote's id and placement, in no useful order.
-pub inline fn Table.each(self, visit: fn(u64, Placement)) {
-  for group in @groups {
-    var used = u64(~group.lanes_with(free) & slot_lanes)
-    while used != 0 {
-      lane = masks.first_set_bit(used)
-      slot = group.slots[lane]
-      low_bits = tag_of(group.tags[lane], slot.stem()) ^ in_use
-      visit(@origin +% ((slot.stem() <<% tag_bits) | u64(low_bits)), slot.placement())
-      used = masks.clear_first_set_bit(used)
-    }
+// How far a pass over a table's quotes has got. It takes the groups first, and then what spilled.
+pub type Walk {
+  groups_begun: Size = 0,
+  lanes_left: u64 = 0,  // The slots that it has yet to visit in the last of those groups.
+  spills_done: Size = 0,
+}
+
+pub fn Table.walk(self) -> Walk { Walk {} }
+
+// Returns the walk's next id and placement, in no useful order.
+pub inline fn Table.next(self, edit walk: Walk) -> (u64, Placement)? {
+  while walk.lanes_left == 0 {
+    if walk.groups_begun == @groups.size { return @next_spilled(edit walk) }
+    walk.lanes_left = @groups[walk.groups_begun].used_lanes()
+    walk.groups_begun += 1
   }
 
-  for id, placed in @spilled { visit(id, placed) }
+  group = @groups[walk.groups_begun - 1]
+  lane = masks.first_set_bit(walk.lanes_left)
+  walk.lanes_left = masks.clear_first_set_bit(walk.lanes_left)
+  slot = group.slots[lane]
+  (id_of(@origin, group.tags[lane], slot.stem()), slot.placement())
+}
+
+inline fn Table.next_spilled(self, edit walk: Walk) -> (u64, Placement)? {
+  at = walk.spills_done
+  if at == @spilled.size { return none }
+  walk.spills_done += 1
+  (@spilled.key_at(at), @spilled.value_at(at))
 }
 
 // Returns the same quotes in a table that has room for `count`.
 pub simd fn rebuilt<From: Slot, To: Slot>(from: Table<From>, count: Size) -> Table<To> {
   var table = Table<To>.new(count)
   table.origin = from.origin
-  from.each((id, placed) => table.insert(id, placed))
+  var walk = from.walk()
+  while from.next(edit walk) is some((id, placed)) { table.insert(id, placed) }
   table
 }
 
@@ -169,6 +185,11 @@ inline fn tag_of(low_bits: u64, stem: u64) -> u16 {
   u16.wrap(low_bits ^ ((stem *% spreader) >> 48)) | in_use
 }
 
+// Puts an id back together from the parts that a slot and its tag keep.
+inline fn id_of(origin: u64, tag: u16, stem: u64) -> u64 {
+  origin +% ((stem <<% tag_bits) | u64(tag_of(tag, stem) ^ in_use))
+}
+
 // Takes the first free slot, going round from the address's home. Returns false if there's none.
 inline fn Group.fill_lane(edit self, address: Address, slot: S) -> Bool {
   choices = @lanes_with(free) & slot_lanes
@@ -178,6 +199,8 @@ inline fn Group.fill_lane(edit self, address: Address, slot: S) -> Bool {
   @slots[lane] = slot
   true
 }
+
+inline fn Group.used_lanes(self) -> u32 { ~@lanes_with(free) & slot_lanes }
 
 inline fn Group.lanes_with(self, tag: u16) -> u32 { masks.bitmask_x32(k => @tags[k] == tag) }
 
