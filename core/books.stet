@@ -37,7 +37,7 @@ pub simd fn Books.swap_source(edit self, outgoing: Quotes, incoming: Quotes) {
   simd512.enable()
   var is_affected = List.filled(@books.size, false), still_shown = List<Placement>()
   var leaving = outgoing.walk()
-  while outgoing.next(edit leaving) is some(placed) {
+  while outgoing.next(edit leaving) is some((_, placed)) {
     is_affected[placed.book] = true
     if not @books[placed.book].adjust_if_deep(placed.key, -Int(placed.tonnes)) {
       still_shown.push(placed)
@@ -46,7 +46,7 @@ pub simd fn Books.swap_source(edit self, outgoing: Quotes, incoming: Quotes) {
 
   var staged = List.filled(if incoming.is_empty() { 0 } else { @books.size }, Ladder {})
   var arriving = incoming.walk()
-  while incoming.next(edit arriving) is some(placed) {
+  while incoming.next(edit arriving) is some((_, placed)) {
     is_affected[placed.book] = true
     @books[placed.book].stage(edit staged[placed.book], placed.key, placed.tonnes)
   }

@@ -1,14 +1,35 @@
 // One source's live quotes, by id, in the smallest kind of table that suits them.
 
+import ./contents { Contents, is_step, is_updated }
 import ./slots { Narrow, Placement, Wide }
 import ./table { Table, Walk, rebuilt }
 
 pub type Quotes = narrow(Table<Narrow>) | wide(Table<Wide>)
 
+pub spec fn Quotes.contents(self) -> Contents {
+  match self {
+    :narrow(table) => table.contents
+    :wide(table) => table.contents
+  }
+}
+
+pub spec fn Quotes.has_walk(self, walk: Walk) -> Bool {
+  match self {
+    :narrow(table) => table.has_walk(walk)
+    :wide(table) => table.has_walk(walk)
+  }
+}
+
 // Makes room for `count` quotes.
-pub fn Quotes.new(count: Size = 0) -> Quotes { :narrow(Table<Narrow>.new(count)) }
+pub fn Quotes.new(count: Size = 0) -> Quotes {
+  claim every id: u64 { result.contents().get(id) is none }
+
+  :narrow(Table<Narrow>.new(count))
+}
 
 pub fn Quotes.is_empty(self) -> Bool {
+  claim result == @contents().is_empty()
+
   match self {
     :narrow(table) => table.size() == 0
     :wide(table) => table.size() == 0
@@ -17,6 +38,9 @@ pub fn Quotes.is_empty(self) -> Bool {
 
 // Stores a quote, and returns the one that it replaces.
 pub inline fn Quotes.put(edit self, id: u64, placed: Placement) -> Placement? {
+  claim result == (old self).contents().get(id)
+  claim is_updated((old self).contents(), @contents(), id, placed)
+
   {
     match edit self {
       :narrow(table) => table.put_quickly(id, placed)
@@ -28,6 +52,9 @@ pub inline fn Quotes.put(edit self, id: u64, placed: Placement) -> Placement? {
 }
 
 pub inline fn Quotes.remove(edit self, id: u64) -> Placement? {
+  claim result == (old self).contents().get(id)
+  claim is_updated((old self).contents(), @contents(), id, none)
+
   match edit self {
     :narrow(table) => table.remove(id)
     :wide(table) => table.remove(id)
@@ -35,20 +62,23 @@ pub inline fn Quotes.remove(edit self, id: u64) -> Placement? {
 }
 
 pub fn Quotes.walk(self) -> Walk {
+  claim @has_walk(result) and identical(result.left, @contents())
+
   match self {
     :narrow(table) => table.walk()
     :wide(table) => table.walk()
   }
 }
 
-// Returns the placement of the walk's next quote, in no useful order.
-pub inline fn Quotes.next(self, edit walk: Walk) -> Placement? {
-  (_, placed) = try match self {
+// Returns the walk's next id and placement, in no useful order.
+pub inline fn Quotes.next(self, edit walk: Walk) -> (u64, Placement)? {
+  proved require @has_walk(walk)
+  claim @has_walk(walk) and is_step(old walk.left, walk.left, result)
+
+  match self {
     :narrow(table) => table.next(edit walk)
     :wide(table) => table.next(edit walk)
   }
-
-  placed
 }
 
 pub inline fn Quotes.prefetch(self, id: u64) {
@@ -59,6 +89,9 @@ pub inline fn Quotes.prefetch(self, id: u64) {
 }
 
 fn Quotes.put_slowly(edit self, id: u64, placed: Placement) -> Placement? {
+  claim result == (old self).contents().get(id)
+  claim is_updated((old self).contents(), @contents(), id, placed)
+
   if self is :narrow(table) and table.is_overrun() {
     self = :wide(rebuilt<Narrow, Wide>(table, max(table.room(), table.size())))
   }

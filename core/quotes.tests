@@ -3,7 +3,10 @@ import ./ladder { SortKey }
 
 fn Quotes.placements(self) -> List<(Int, Int, Int)> {
   var found = List<(Int, Int, Int)>(), walk = @walk()
-  while @next(edit walk) is some(placed) { found.push((placed.book, placed.key, placed.tonnes)) }
+  while @next(edit walk) is some((_, placed)) {
+    found.push((placed.book, placed.key, placed.tonnes))
+  }
+
   found.sorted()
 }
 

@@ -4,7 +4,10 @@
 // few quotes that their group can't take spill into an ordinary Map, so no choice of ids can make
 // this much slower than a Map is.
 
+part proofs/table
+
 import masks
+import ./contents { Contents, is_step, is_updated }
 import ./slots { Placement, Slot, Stem, narrow_ids, tag_bits }
 
 // A group has a tag for each slot and then a count, which together fill a cache line.
@@ -31,27 +34,59 @@ const in_use: u16 = 1 << tag_bits
 // This is 2^64 over the golden ratio, which spreads consecutive numbers evenly.
 const spreader: u64 = 0x9e37_79b9_7f4a_7c15
 
-// No two of a group's slots have the same tag. The last slot is padding, which keeps each group's
-// tags in a single cache line.
+// The last slot is padding, which keeps each group's tags in a single cache line.
 type Group<S: Slot> { tags: [u16; lanes], slots: [S; lanes] }
+  // No two of its slots have the same tag.
+  claim every j in 0..slots_per_group {
+    every i in 0..j { @tags[i] == free or @tags[i] != @tags[j] }
+  }
 
 pub type Table<S: Slot> {
   groups: List<Group<S>>,
   origin: u64 = 0,  // Ids are counted from here, so that large ones may still have small stems.
   filled: Int = 0,
   spilled: Map<u64, Placement> = Map(),
+  pub readonly contents: ProofOnly<Contents> = proof_only(SpecMap()),
 }
+  claim @groups.size > 0 and @filled + @spilled.size == @contents.size()
+  // Each quote is either in its slot or spilled.
+  claim every id: u64 {
+    if @in_slot(id) is some(placed) {
+      @contents.get(id) == placed and not @spilled.has(id)
+    } else {
+      @contents.get(id) == @spilled.get(id)
+    }
+  }
+  // Each slot that's in use belongs to the id that it spells.
+  claim every index in 0..@groups.size {
+    every tag: u16 {
+      if @groups[index].slot_with(tag) is some(slot) {
+        is_address(id_of(@origin, tag, slot.stem()), @origin, @groups.size, index, tag, slot.stem())
+      }
+    }
+  }
+  // A group's count says how many of its quotes have spilled.
+  claim every index in 0..@groups.size {
+    @groups[index].tags[spill_lane] == countless
+      or @groups[index].tags[spill_lane] == spills_from(@spilled, index, @groups.size)
+  }
 
 // An id, split into the parts that a table keeps.
 data Address { group: u64, home: Lane, tag: u16, stem: Stem }
 
 // Makes a table with room for `count` quotes.
 pub fn Table.new(count: Size) -> Table<S> {
+  claim every id: u64 { result.contents.get(id) is none }
+
   empty = Group { tags: [free; lanes], slots: [S.blank(); lanes] }
   Table { groups: List.filled(count / roomy_load + 1, empty) }
 }
 
-pub fn Table.size(self) -> Size { Size(@filled + @spilled.size) }
+pub fn Table.size(self) -> Size {
+  claim result == @contents.size()
+
+  Size(@filled + @spilled.size)
+}
 
 pub fn Table.room(self) -> Size { Size(roomy_load * @groups.size) }
 
@@ -70,16 +105,23 @@ pub inline fn Table.prefetch(self, id: u64) {
 // where the quote belongs, this changes nothing and fails, and the caller has to use `put`.
 pub inline fn Table.put_quickly(edit self, id: u64, placed: Placement) -> Placement?
     fails Unsettled {
+  claim if fails { identical(@contents, old @contents) }
+  claim if succeeds {
+    result == (old @contents).get(id) and is_updated(old @contents, @contents, id, placed)
+  }
+
   address = @address_of(id)
   slot = S.pack(address.stem, placed) else fail Unsettled {}
   edit group = @groups[address.group]
   if group.lane_with(address.tag) is some(lane) {
     if group.slots[lane].stem() != address.stem { fail Unsettled {} }
+    @contents = proof_only(@contents.with_entry(id, placed))
     return replace(edit group.slots[lane], slot).placement()
   }
 
   if group.tags[spill_lane] != 0 or not group.fill_lane(address, slot) { fail Unsettled {} }
   @filled += 1
+  @contents = proof_only(@contents.with_entry(id, placed))
   none
 }
 
@@ -87,19 +129,32 @@ pub type Unsettled {}
 
 // Stores a quote, and returns the one that it replaces.
 pub simd fn Table.put(edit self, id: u64, placed: Placement) -> Placement? {
+  claim result == (old @contents).get(id) and is_updated(old @contents, @contents, id, placed)
+
   replaced = @remove(id)
-  if @size() == 0 { @origin = id -% narrow_ids / 2 }
+  if @size() == 0 {
+    prove every other: u64 { @contents.get(other) is none }
+    prove every index in 0..@groups.size {
+      every tag: u16 { @groups[index].slot_with(tag) is none }
+    }
+
+    @origin = id -% narrow_ids / 2
+  }
+
   if @filled > crowded_load * @groups.size { self = rebuilt<S, S>(self, @size() + @size() / 4) }
   @insert(id, placed)
   replaced
 }
 
 pub inline fn Table.remove(edit self, id: u64) -> Placement? {
+  claim result == (old @contents).get(id) and is_updated(old @contents, @contents, id, none)
+
   address = @address_of(id)
   edit group = @groups[address.group]
   if group.lane_with(address.tag) is some(lane) and group.slots[lane].stem() == address.stem {
     group.tags[lane] = free
     @filled -= 1
+    @contents = proof_only(@contents.without(id))
     return group.slots[lane].placement()
   }
 
@@ -111,13 +166,39 @@ pub type Walk {
   groups_begun: Size = 0,
   lanes_left: u64 = 0,  // The slots that it has yet to visit in the last of those groups.
   spills_done: Size = 0,
+  pub readonly left: ProofOnly<Contents>,
 }
 
-pub fn Table.walk(self) -> Walk { Walk {} }
+// The quotes that the walk has left are just those that are ahead of it in this table.
+pub spec fn Table.has_walk(self, walk: Walk) -> Bool {
+  walk.groups_begun <= @groups.size
+    and walk.spills_done <= @spilled.size
+    and (every k in 0..64 {
+      if has_bit(walk.lanes_left, k) {
+        walk.groups_begun > 0
+          and k < slots_per_group
+          and @groups[walk.groups_begun - 1].tags[k] != free
+      }
+    })
+    and every id: u64 {
+      walk.left.get(id) == if @is_ahead(walk, id) { @contents.get(id) } else { none }
+    }
+}
+
+pub fn Table.walk(self) -> Walk {
+  claim @has_walk(result) and identical(result.left, @contents)
+
+  Walk { left: @contents }
+}
 
 // Returns the walk's next id and placement, in no useful order.
 pub inline fn Table.next(self, edit walk: Walk) -> (u64, Placement)? {
+  proved require @has_walk(walk)
+  claim @has_walk(walk) and is_step(old walk.left, walk.left, result)
+
   while walk.lanes_left == 0 {
+    invariant @has_walk(walk) and identical(walk.left, old walk.left)
+
     if walk.groups_begun == @groups.size { return @next_spilled(edit walk) }
     walk.lanes_left = @groups[walk.groups_begun].used_lanes()
     walk.groups_begun += 1
@@ -127,34 +208,62 @@ pub inline fn Table.next(self, edit walk: Walk) -> (u64, Placement)? {
   lane = masks.first_set_bit(walk.lanes_left)
   walk.lanes_left = masks.clear_first_set_bit(walk.lanes_left)
   slot = group.slots[lane]
-  (id_of(@origin, group.tags[lane], slot.stem()), slot.placement())
+  id = id_of(@origin, group.tags[lane], slot.stem())
+  prove identical(group.slot_with(group.tags[lane]), some(slot))
+  prove is_address(id, @origin, @groups.size, walk.groups_begun - 1, group.tags[lane], slot.stem())
+  prove @in_slot(id) == slot.placement()
+  walk.left = proof_only(walk.left.without(id))
+  (id, slot.placement())
 }
 
 inline fn Table.next_spilled(self, edit walk: Walk) -> (u64, Placement)? {
+  proved require @has_walk(walk) and walk.groups_begun == @groups.size and walk.lanes_left == 0
+  claim @has_walk(walk) and is_step(old walk.left, walk.left, result)
+
   at = walk.spills_done
   if at == @spilled.size { return none }
   walk.spills_done += 1
+  walk.left = proof_only(walk.left.without(@spilled.key_at(at)))
   (@spilled.key_at(at), @spilled.value_at(at))
 }
 
 // Returns the same quotes in a table that has room for `count`.
 pub simd fn rebuilt<From: Slot, To: Slot>(from: Table<From>, count: Size) -> Table<To> {
+  claim every id: u64 { result.contents.get(id) == from.contents.get(id) }
+
   var table = Table<To>.new(count)
   table.origin = from.origin
   var walk = from.walk()
-  while from.next(edit walk) is some((id, placed)) { table.insert(id, placed) }
+  while from.next(edit walk) is some((id, placed)) {
+    invariant from.has_walk(walk)
+    invariant every other: u64 {
+      table.contents.get(other)
+        == if walk.left.has(other) { none } else { from.contents.get(other) }
+    }
+
+    table.insert(id, placed)
+  }
+
   table
 }
 
 fn Table.remove_spilled(edit self, id: u64) -> Placement? {
+  proved require @in_slot(id) is none
+  claim result == (old @contents).get(id) and is_updated(old @contents, @contents, id, none)
+
+  address = @address_of(id)
   placed = try @spilled.swap_remove(id)
-  edit group = @groups[@address_of(id).group]
+  @contents = proof_only(@contents.without(id))
+  edit group = @groups[address.group]
   if group.tags[spill_lane] != countless { group.tags[spill_lane] -= 1 }
   placed
 }
 
 // Adds a quote whose id isn't in the table.
 inline fn Table.insert(edit self, id: u64, placed: Placement) {
+  proved require @contents.get(id) is none
+  claim is_updated(old @contents, @contents, id, placed)
+
   address = @address_of(id)
   edit group = @groups[address.group]
   if S.pack(address.stem, placed) is some(slot)
@@ -165,9 +274,14 @@ inline fn Table.insert(edit self, id: u64, placed: Placement) {
     if group.tags[spill_lane] != countless { group.tags[spill_lane] += 1 }
     @spilled[id] = placed
   }
+
+  @contents = proof_only(@contents.with_entry(id, placed))
 }
 
 inline fn Table.address_of(self, id: u64) -> Address {
+  claim is_address(id, @origin, @groups.size, result.group, result.tag, result.stem)
+  claim result.group < @groups.size
+
   spot = (id *% spreader).mul_high(u64(@groups.size) * lanes)
   offset = id -% @origin
   stem = Stem(offset >> tag_bits)
@@ -190,21 +304,53 @@ inline fn id_of(origin: u64, tag: u16, stem: u64) -> u64 {
   origin +% ((stem <<% tag_bits) | u64(tag_of(tag, stem) ^ in_use))
 }
 
-// Takes the first free slot, going round from the address's home. Returns false if there's none.
+// Takes a free slot, as near to the address's home as it can. Returns false if there's none.
 inline fn Group.fill_lane(edit self, address: Address, slot: S) -> Bool {
+  proved require address.tag != free and @slot_with(address.tag) is none
+  claim result or identical(self, old self)
+  claim @tags[spill_lane] == (old @tags)[spill_lane]
+  claim if result {
+    every tag: u16 {
+      identical(
+        @slot_with(tag),
+        if tag == address.tag { some(slot) } else { (old self).slot_with(tag) },
+      )
+    }
+  }
+
   choices = @lanes_with(free) & slot_lanes
   if choices == 0 { return false }
-  lane = (address.home + choices.rotate_right(address.home).trailing_zeros()) % lanes
+  lane = first_choice(choices, address.home)
+  prove lane < slots_per_group and @tags[lane] == free
   @tags[lane] = address.tag
   @slots[lane] = slot
   true
 }
 
-inline fn Group.used_lanes(self) -> u32 { ~@lanes_with(free) & slot_lanes }
+// Returns the first of the mask's lanes, going round from `home`.
+inline fn first_choice(choices: u32, home: Lane) -> Lane {
+  claim if choices != 0 { has_bit(choices, result) } by { cases home }
 
-inline fn Group.lanes_with(self, tag: u16) -> u32 { masks.bitmask_x32(k => @tags[k] == tag) }
+  (home + choices.rotate_right(home).trailing_zeros()) % lanes
+}
+
+inline fn Group.used_lanes(self) -> u32 {
+  claim every k in 0..64 {
+    has_bit(result, k) == (k < slots_per_group and @tags[k] != free)
+  }
+
+  ~@lanes_with(free) & slot_lanes
+}
+
+inline fn Group.lanes_with(self, tag: u16) -> u32 {
+  claim every k in 0..lanes { has_bit(result, k) == (@tags[k] == tag) }
+
+  masks.bitmask_x32(k => @tags[k] == tag)
+}
 
 inline fn Group.lane_with(self, tag: u16) -> Int? {
+  claim result == @tags[..slots_per_group].find(tag)
+
   lane = @lanes_with(tag).trailing_zeros()
   if lane < slots_per_group { lane } else { none }
 }
