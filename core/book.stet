@@ -73,6 +73,11 @@ pub inline fn Book.adjust(edit self, key: SortKey, change: Int, keep: fn(Ladder)
 
 // Does the same if the key is too deep for the ladder, and otherwise returns false.
 pub inline fn Book.adjust_if_deep(edit self, key: SortKey, change: Int) -> Bool {
+  proved require @top.is_valid() and change != 0 and @total_at(key) + change >= 0
+  claim result == (key > @top.last_key())
+  claim @top == old @top and @is_touched == old @is_touched
+  claim is_adjusted(old self, self, key, if result { change } else { 0 })
+
   if key <= @last_shown() { return false }
   @adjust_reserve(key, change)
   true
@@ -118,7 +123,7 @@ inline fn Book.adjust_reserve(edit self, key: SortKey, change: Int) {
 
 // Adds to the reserve those of a ladder's rows that are too deep to be shown.
 inline fn Book.reserve_hidden_rows(edit self, ladder: Ladder) {
-  proved require ladder.is_valid()
+  proved require @top.is_valid() and ladder.is_valid()
   claim @top == old @top and @is_touched == old @is_touched
   claim every key: SortKey {
     @reserve.total_at(key)

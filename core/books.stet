@@ -2,6 +2,7 @@
 
 import cpu/simd512
 import ./book { Book }
+import ./contents { all_have_tonnage, share_of, total_in }
 import ./ladder { Ladder, SortKey, vacant }
 import ./quotes { Quotes }
 import ./slots { Placement }
@@ -11,54 +12,231 @@ type Snapshot { book: Size, top: Ladder }
 
 // A book is marked as touched exactly when it has a snapshot.
 pub type Books { books: List<Book>, snapshots: List<Snapshot> = [] }
+  claim @books.all(book => book.is_valid())
 
-pub fn Books.new(count: Size) -> Books { Books { books: List.filled(count, Book()) } }
+// The tonnage at a key, whether it's on the book's ladder or in reserve.
+pub spec fn Books.total_at(self, book: Int, key: SortKey) -> Int {
+  if @books.get(book) is some(found) { found.total_at(key) } else { 0 }
+}
+
+pub fn Books.new(count: Size) -> Books {
+  claim result.size() == count
+  claim every book in 0..count {
+    every key: SortKey { result.total_at(book, key) == 0 }
+  }
+
+  Books { books: List.filled(count, Book()) }
+}
 
 pub fn Books.size(self) -> Size { @books.size }
 
 pub fn Books.top(self, index: Size) -> read Ladder { @books[index].top }
 
 pub inline fn Books.add(edit self, placed: Placement) {
+  proved require placed.tonnes > 0
+
   @adjust(placed.book, placed.key, placed.tonnes)
 }
 
 // Takes away a quote that was added before.
 pub inline fn Books.subtract(edit self, placed: Placement) {
+  proved require placed.tonnes > 0
+  proved require placed.book >= @size() or placed.tonnes <= @total_at(placed.book, placed.key)
+
   @adjust(placed.book, placed.key, -Int(placed.tonnes))
 }
 
 inline fn Books.adjust(edit self, book: Size, key: SortKey, change: Int) {
+  proved require change != 0 and (book >= @size() or @total_at(book, key) + change >= 0)
+  claim @size() == (old self).size() and book < @size()
+  claim every index in 0..@size() {
+    every other: SortKey {
+      @total_at(index, other)
+        == (old self).total_at(index, other)
+          + if index == book and other == key { change } else { 0 }
+    }
+  }
+
   @books[book].adjust(key, change, top => @snapshots.push(Snapshot { book, top }))
 }
 
 // Takes out all of one source's quotes, and puts others in. It builds the source's ladders on their
 // own, and then merges each with the other sources' just once.
 pub simd fn Books.swap_source(edit self, outgoing: Quotes, incoming: Quotes) {
+  proved require all_have_tonnage(outgoing.contents()) and all_have_tonnage(incoming.contents())
+  proved require @includes(outgoing)
+  claim @size() == (old self).size()
+  claim every book in 0..@size() {
+    every key: SortKey {
+      @total_at(book, key)
+        == (old self).total_at(book, key)
+          - total_in(outgoing.contents(), book, key)
+          + total_in(incoming.contents(), book, key)
+    }
+  }
+
   simd512.enable()
-  var is_affected = List.filled(@books.size, false), still_shown = List<Placement>()
-  var leaving = outgoing.walk()
-  while outgoing.next(edit leaving) is some((_, placed)) {
+  var is_affected = List.filled(@books.size, false)
+  still_shown = subtract_deep(edit @books, outgoing, edit is_affected)
+  staged = stage(edit @books, incoming, edit is_affected)
+  merge(edit @books, staged, is_affected, edit @snapshots)
+  spec merged = self
+  for at, placed in still_shown {
+    invariant @size() == merged.size()
+    invariant every book in 0..@size() {
+      every key: SortKey {
+        @total_at(book, key)
+          == merged.total_at(book, key) - listed_total(still_shown[..at], book, key)
+      }
+    }
+
+    prove listed_total(still_shown[..at + 1], placed.book, placed.key)
+      <= listed_total(still_shown, placed.book, placed.key)
+    @subtract(placed)
+  }
+}
+
+// Subtracts the quotes that are in reserve, and returns the others.
+inline fn subtract_deep(
+  edit books: List<Book>,
+  quotes: Quotes,
+  edit is_affected: List<Bool>,
+) -> List<Placement> {
+  proved require all_have_tonnage(quotes.contents()) and books.all(book => book.is_valid())
+  proved require every index in 0..books.size {
+    every key: SortKey {
+      total_in(quotes.contents(), index, key) <= books[index].total_at(key)
+    }
+  }
+
+  claim look_alike(old books, books) and books.all(book => book.is_valid())
+  claim result.all(placed => placed.tonnes > 0)
+  claim every index in 0..books.size {
+    every key: SortKey {
+      books[index].total_at(key) - listed_total(result, index, key)
+        == (old books)[index].total_at(key) - total_in(quotes.contents(), index, key)
+    }
+  }
+
+  var still_shown = List<Placement>(), walk = quotes.walk()
+  while quotes.next(edit walk) is some((_, placed)) {
+    invariant quotes.has_walk(walk) and all_have_tonnage(walk.left)
+    invariant look_alike(old books, books) and books.all(book => book.is_valid())
+    invariant still_shown.all(other => other.tonnes > 0)
+    invariant every index in 0..books.size {
+      every key: SortKey {
+        books[index].total_at(key)
+            - listed_total(still_shown, index, key)
+            - total_in(walk.left, index, key)
+          == (old books)[index].total_at(key) - total_in(quotes.contents(), index, key)
+      }
+    }
+
     is_affected[placed.book] = true
-    if not @books[placed.book].adjust_if_deep(placed.key, -Int(placed.tonnes)) {
+    if not books[placed.book].adjust_if_deep(placed.key, -Int(placed.tonnes)) {
       still_shown.push(placed)
     }
   }
 
-  var staged = List.filled(if incoming.is_empty() { 0 } else { @books.size }, Ladder {})
-  var arriving = incoming.walk()
-  while incoming.next(edit arriving) is some((_, placed)) {
-    is_affected[placed.book] = true
-    @books[placed.book].stage(edit staged[placed.book], placed.key, placed.tonnes)
+  still_shown
+}
+
+// Returns the source's own ladder for each book, or no ladders if it has no quotes. Its deeper
+// quotes go in reserve.
+inline fn stage(
+  edit books: List<Book>,
+  quotes: Quotes,
+  edit is_affected: List<Bool>,
+) -> List<Ladder> {
+  proved require all_have_tonnage(quotes.contents()) and books.all(book => book.is_valid())
+  claim look_alike(old books, books) and are_staged(books, result, is_affected)
+  claim every index in 0..books.size {
+    every key: SortKey {
+      books[index].total_at(key) + ladder_at(result, index).total_at(key)
+        == (old books)[index].total_at(key) + total_in(quotes.contents(), index, key)
+    }
   }
 
-  // The books are touched in order, so that the report doesn't depend on how ids are hashed.
-  for index, edit book in @books {
+  var staged = List.filled(if quotes.is_empty() { 0 } else { books.size }, Ladder {})
+  var walk = quotes.walk()
+  while quotes.next(edit walk) is some((_, placed)) {
+    invariant quotes.has_walk(walk) and all_have_tonnage(walk.left)
+    invariant look_alike(old books, books) and are_staged(books, staged, is_affected)
+    invariant every index in 0..books.size {
+      every key: SortKey {
+        books[index].total_at(key)
+            + ladder_at(staged, index).total_at(key)
+            + total_in(walk.left, index, key)
+          == (old books)[index].total_at(key) + total_in(quotes.contents(), index, key)
+      }
+    }
+
+    is_affected[placed.book] = true
+    books[placed.book].stage(edit staged[placed.book], placed.key, placed.tonnes)
+  }
+
+  staged
+}
+
+// The books are touched in order, so that the report doesn't depend on how ids are hashed.
+inline fn merge(
+  edit books: List<Book>,
+  staged: [Ladder],
+  is_affected: [Bool],
+  edit snapshots: List<Snapshot>,
+) {
+  proved require are_staged(books, staged, is_affected)
+  claim books.size == (old books).size and books.all(book => book.is_valid())
+  claim every index in 0..books.size {
+    every key: SortKey {
+      books[index].total_at(key)
+        == (old books)[index].total_at(key) + ladder_at(staged, index).total_at(key)
+    }
+  }
+
+  for index, edit book in books {
+    invariant books.size == (old books).size
+    invariant every i in index..books.size { identical(books[i], (old books)[i]) }
+    invariant every i in 0..index {
+      books[i].is_valid() and every key: SortKey {
+        books[i].total_at(key) == (old books)[i].total_at(key) + ladder_at(staged, i).total_at(key)
+      }
+    }
+
     if not is_affected[index] { continue }
-    book.touch(top => @snapshots.push(Snapshot { book: index, top }))
+    book.touch(top => snapshots.push(Snapshot { book: index, top }))
     if staged.get(index) is some(ladder) and ladder.keys[0] != vacant { book.merge(ladder) }
   }
+}
 
-  for placed in still_shown { @subtract(placed) }
+// Says whether each total is at least as large as the quotes' part of it.
+pub spec fn Books.includes(self, quotes: Quotes) -> Bool {
+  every book in 0..@size() {
+    every key: SortKey {
+      total_in(quotes.contents(), book, key) <= @total_at(book, key)
+    }
+  }
+}
+
+// They differ only in what's in reserve.
+spec fn look_alike(a: [Book], b: [Book]) -> Bool {
+  a.size == b.size
+    and every i in 0..a.size { a[i].top == b[i].top and a[i].is_touched == b[i].is_touched }
+}
+
+spec fn are_staged(books: [Book], staged: [Ladder], is_affected: [Bool]) -> Bool {
+  every i in 0..books.size {
+    books[i].is_valid_with(ladder_at(staged, i))
+      and (is_affected.get(i) == true or ladder_at(staged, i) == Ladder {})
+  }
+}
+
+spec fn ladder_at(staged: [Ladder], index: Int) -> Ladder { staged.get(index) else Ladder {} }
+
+spec fn listed_total(placements: [Placement], book: Int, key: SortKey) -> Int {
+  claim result >= 0
+
+  placements.sum(placed => share_of(placed, book, key))
 }
 
 pub fn Books.touched_count(self) -> Size { @snapshots.size }
