@@ -5,6 +5,8 @@
 
 pub module
 
+part source
+
 import masks
 import cpu/simd512
 import ./core/books { Books }
@@ -61,9 +63,6 @@ pub data Row { price: Int, tonnes: Int }
 
 // What one row of a ladder now shows. Position 0 has the best price, and none is an empty row.
 pub data Change { route: Int, side: Side, position: Int, row: Row? }
-
-// An excluded source has no quotes, here or in any book.
-type Source { sequence: Sequence, quotes: Quotes }
 
 // The ladders of all routes. Each route has two books, one for each side.
 pub type Desk { books: Books, sources: List<Source> }
@@ -142,7 +141,7 @@ pub fn Desk.reset_source(edit self, source: Int) {
   require 0 <= source < @source_count()
 
   @sources[source].sequence.reset()
-  @swap_quotes(source, Quotes())
+  swap_quotes(edit @books, edit @sources[source].quotes, Quotes())
 }
 
 // Returns the rows that differ from what they were at the last call. At first all rows are empty.
@@ -187,81 +186,7 @@ inline fn Desk.prefetch(self, message: Message) {
 }
 
 inline fn Desk.apply(edit self, message: Message) -> Outcome {
-  source = message.source
-  match @sources[source].sequence.admit(message.number, message.event is :resend(_)) {
-    :apply => {}
-    :stale => return :stale
-    :still_excluded => return :awaiting_resend
-    :gap => return @exclude(source, :gap)
-  }
-
-  match message.event {
-    :quote(quote) => @put(source, quote) catch reason { return @exclude(source, reason) }
-    :withdrawal(id) => @withdraw(source, id)
-    :resend(quotes) => @replace_quotes(source, quotes) catch reason {
-      return @exclude(source, reason)
-    }
-    :heartbeat => {}
-  }
-
-  :applied
-}
-
-inline fn Desk.put(edit self, source: Size, quote: Quote) fails Reason {
-  @sources[source].quotes.prefetch(quote.id)
-  placed = placement_of(quote, @route_count())
-  if placed.tonnes == 0 { return @withdraw(source, quote.id) }
-
-  // Adding comes first, so that no row closes and opens again when only the tonnage changes.
-  @books.add(placed)
-  if @sources[source].quotes.put(quote.id, placed) is some(replaced) { @books.subtract(replaced) }
-}
-
-inline fn Desk.withdraw(edit self, source: Size, id: u64) {
-  @sources[source].quotes.prefetch(id)
-  if @sources[source].quotes.remove(id) is some(placed) { @books.subtract(placed) }
-}
-
-simd fn Desk.replace_quotes(edit self, source: Size, quotes: [Quote]) fails Reason {
-  var incoming = Quotes(quotes.size)
-  for quote in quotes {
-    placed = placement_of(quote, @route_count())
-    _ = if placed.tonnes == 0 { incoming.remove(quote.id) } else { incoming.put(quote.id, placed) }
-  }
-
-  @swap_quotes(source, incoming)
-}
-
-fn Desk.swap_quotes(edit self, source: Size, take incoming: Quotes) {
-  @books.swap_source(@sources[source].quotes, incoming)
-  @sources[source].quotes = incoming
-}
-
-fn Desk.exclude(edit self, source: Size, reason: Reason) -> Outcome {
-  @sources[source].sequence.exclude()
-  @swap_quotes(source, Quotes())
-  :excluded(reason)
-}
-
-fn placement_of(quote: Quote, route_count: Size) -> Placement fails Reason {
-  claim succeeds
-    == (0 <= quote.route < route_count
-      and -max_price <= quote.price <= max_price
-      and 0 <= quote.tonnes <= max_tonnes)
-  claim if succeeds {
-    result.tonnes == quote.tonnes
-      and result.key == if quote.side == :bid { -quote.price } else { quote.price }
-  }
-
-  if not 0 <= quote.route < route_count { fail :unknown_route(quote) }
-  if not -max_price <= quote.price <= max_price { fail :bad_price(quote) }
-  if not 0 <= quote.tonnes <= max_tonnes { fail :bad_tonnes(quote) }
-
-  Placement {
-    book: book_of(quote.route, quote.side),
-    key: SortKey(quote.price * sign_of(quote.side)),
-    tonnes: u32(quote.tonnes),
-  }
+  @sources[message.source].apply(edit @books, message)
 }
 
 fn row_at(ladder: Ladder, at: rows.Lane, side: Side) -> Row? {
