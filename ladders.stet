@@ -5,11 +5,12 @@
 
 pub module
 
-part source
+part source, terms, proofs/ladders
 
 import masks
 import cpu/simd512
 import ./core/books { Books }
+import ./core/contents { Contents, all_have_tonnage, has_nothing, total_in }
 import ./core/ladder as rows { Ladder, SortKey }
 import ./core/quotes { Quotes }
 import ./core/sequence { Sequence }
@@ -66,6 +67,11 @@ pub data Change { route: Int, side: Side, position: Int, row: Row? }
 
 // The ladders of all routes. Each route has two books, one for each side.
 pub type Desk { books: Books, sources: List<Source> }
+  // The books hold exactly the sources' live quotes.
+  claim every book in 0..@books.size() {
+    every key: SortKey { @books.total_at(book, key) == total_of(@sources, book, key) }
+  }
+  claim @sources.all(source => source.is_valid())
 
 pub fn Desk.new(routes: Size, sources: Size) -> Desk {
   Desk {
@@ -89,10 +95,37 @@ pub fn Desk.is_excluded(self, source: Int) -> Bool {
 pub fn Desk.ladder(self, route: Int, side: Side) -> List<Row> {
   require 0 <= route < @route_count()
 
+  // Each row has the exact total at its price, and they come best first.
+  claim result.all(row => row.tonnes > 0 and row.tonnes == @tonnage_at(route, side, row.price))
+  claim every at in 1..result.size { is_better(side, result[at - 1].price, result[at].price) }
+
+  // A price that's quoted is only left out if the ladder is full of better ones.
+  claim result.size <= depth
+  claim every price: Int {
+    if @tonnage_at(route, side, price) > 0 and not result.any(row => row.price == price) {
+      result.size == depth and is_better(side, result[depth - 1].price, price)
+    }
+  }
+
   top = @books.top(book_of(route, side))
   var ladder = List<Row>()
   for at in 0..depth {
+    invariant ladder.size <= at
+    invariant every k in 0..at { ladder.get(k) == row_at(top, k, side) }
+
     if row_at(top, at, side) is some(row) { ladder.push(row) }
+  }
+
+  prove every price: Int {
+    spec key = if side == :bid { -price } else { price }
+    @tonnage_at(route, side, price)
+      == if -(1 << 31) <= key < rows.vacant {
+        @books.total_at(book_of(route, side), SortKey(key))
+      } else {
+        0
+      }
+  } by {
+    tonnage_is_total(self, route, side, price)
   }
 
   ladder
@@ -140,6 +173,7 @@ pub simd fn Desk.receive_all(edit self, messages: [Message]) -> List<Outcome> {
 pub fn Desk.reset_source(edit self, source: Int) {
   require 0 <= source < @source_count()
 
+  proof books_include_source(self, source)
   @sources[source].sequence.reset()
   swap_quotes(edit @books, edit @sources[source].quotes, Quotes())
 }
@@ -186,6 +220,8 @@ inline fn Desk.prefetch(self, message: Message) {
 }
 
 inline fn Desk.apply(edit self, message: Message) -> Outcome {
+  proof if 0 <= message.source < @sources.size { books_include_source(self, message.source) }
+
   @sources[message.source].apply(edit @books, message)
 }
 

@@ -2,10 +2,18 @@
 
 part of ladders
 
-// An excluded source has no quotes, here or in any book.
 type Source { sequence: Sequence, quotes: Quotes }
 
+// An excluded source has no quotes, and no quote is for 0 tonnes.
+spec fn Source.is_valid(self) -> Bool {
+  all_have_tonnage(@quotes.contents())
+    and (not @sequence.is_excluded or has_nothing(@quotes.contents()))
+}
+
 inline fn Source.apply(edit self, edit books: Books, message: Message) -> Outcome {
+  proved require @is_valid() and books.includes(@quotes)
+  claim @is_valid() and keeps_others(old books, old @quotes, books, @quotes)
+
   match @sequence.admit(message.number, message.event is :resend(_)) {
     :apply => {}
     :stale => return :stale
@@ -21,12 +29,18 @@ inline fn Source.apply(edit self, edit books: Books, message: Message) -> Outcom
 }
 
 fn Source.exclude(edit self, edit books: Books, reason: Reason) -> Outcome {
+  proved require all_have_tonnage(@quotes.contents()) and books.includes(@quotes)
+  claim has_nothing(@quotes.contents()) and keeps_others(old books, old @quotes, books, @quotes)
+
   @sequence.exclude()
   swap_quotes(edit books, edit @quotes, Quotes())
   :excluded(reason)
 }
 
 inline fn apply_event(edit books: Books, edit quotes: Quotes, event: Event) fails Reason {
+  proved require all_have_tonnage(quotes.contents()) and books.includes(quotes)
+  claim all_have_tonnage(quotes.contents()) and keeps_others(old books, old quotes, books, quotes)
+
   match event {
     :quote(quote) => put(edit books, edit quotes, quote)
     :withdrawal(id) => withdraw(edit books, edit quotes, id)
@@ -36,6 +50,9 @@ inline fn apply_event(edit books: Books, edit quotes: Quotes, event: Event) fail
 }
 
 inline fn put(edit books: Books, edit quotes: Quotes, quote: Quote) fails Reason {
+  proved require all_have_tonnage(quotes.contents()) and books.includes(quotes)
+  claim all_have_tonnage(quotes.contents()) and keeps_others(old books, old quotes, books, quotes)
+
   quotes.prefetch(quote.id)
   placed = placement_of(quote, books.size() / 2)
   if placed.tonnes == 0 { return withdraw(edit books, edit quotes, quote.id) }
@@ -46,18 +63,29 @@ inline fn put(edit books: Books, edit quotes: Quotes, quote: Quote) fails Reason
 }
 
 inline fn withdraw(edit books: Books, edit quotes: Quotes, id: u64) {
+  proved require all_have_tonnage(quotes.contents()) and books.includes(quotes)
+  claim all_have_tonnage(quotes.contents()) and keeps_others(old books, old quotes, books, quotes)
+
   quotes.prefetch(id)
   if quotes.remove(id) is some(placed) { books.subtract(placed) }
 }
 
 fn swap_quotes(edit books: Books, edit quotes: Quotes, take incoming: Quotes) {
+  proved require all_have_tonnage(quotes.contents()) and books.includes(quotes)
+  proved require all_have_tonnage(incoming.contents())
+  claim identical(quotes, old incoming) and keeps_others(old books, old quotes, books, quotes)
+
   books.swap_source(quotes, incoming)
   quotes = incoming
 }
 
 simd fn table_of(resent: [Quote], route_count: Size) -> Quotes fails Reason {
+  claim if succeeds { all_have_tonnage(result.contents()) }
+
   var quotes = Quotes(resent.size)
   for quote in resent {
+    invariant all_have_tonnage(quotes.contents())
+
     placed = placement_of(quote, route_count)
     _ = if placed.tonnes == 0 { quotes.remove(quote.id) } else { quotes.put(quote.id, placed) }
   }
@@ -74,6 +102,8 @@ fn placement_of(quote: Quote, route_count: Size) -> Placement fails Reason {
     result.tonnes == quote.tonnes
       and result.key == if quote.side == :bid { -quote.price } else { quote.price }
   }
+
+  claim if succeeds { quote_of(quote.id, result) == quote }
 
   if not 0 <= quote.route < route_count { fail :unknown_route(quote) }
   if not -max_price <= quote.price <= max_price { fail :bad_price(quote) }

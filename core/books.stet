@@ -30,7 +30,14 @@ pub fn Books.new(count: Size) -> Books {
 
 pub fn Books.size(self) -> Size { @books.size }
 
-pub fn Books.top(self, index: Size) -> read Ladder { @books[index].top }
+pub fn Books.top(self, index: Size) -> read Ladder {
+  claim result.is_valid()
+  claim every key: SortKey {
+    result.total_at(key) == if key <= result.last_key() { @total_at(index, key) } else { 0 }
+  }
+
+  @books[index].top
+}
 
 pub inline fn Books.add(edit self, placed: Placement) {
   proved require placed.tonnes > 0
