@@ -74,6 +74,14 @@ pub type Desk { books: Books, sources: List<Source> }
   claim @sources.all(source => source.is_valid())
 
 pub fn Desk.new(routes: Size, sources: Size) -> Desk {
+  claim result.route_count() == routes and result.source_count() == sources
+  claim result.sources.all(
+    source => source.sequence.highest is none and not source.sequence.is_excluded
+  )
+  claim every source in 0..sources {
+    every id: u64 { result.live_quote(source, id) is none }
+  }
+
   Desk {
     books: Books(2 * routes),
     sources: List.filled(sources, Source { sequence: Sequence(), quotes: Quotes() }),
@@ -87,6 +95,11 @@ pub fn Desk.source_count(self) -> Size { @sources.size }
 // Says whether the source's quotes are being left out until it resends everything.
 pub fn Desk.is_excluded(self, source: Int) -> Bool {
   require 0 <= source < @source_count()
+
+  // An excluded source adds nothing to any ladder.
+  claim if result {
+    every id: u64 { @live_quote(source, id) is none }
+  }
 
   @sources[source].sequence.is_excluded
 }
@@ -135,7 +148,9 @@ pub fn Desk.ladder(self, route: Int, side: Side) -> List<Row> {
 pub simd fn Desk.receive(edit self, message: Message) -> Outcome {
   require 0 <= message.source < @source_count()
 
-  spec before = old @sources[message.source].sequence
+  spec source = message.source
+  spec before = old @sources[source].sequence
+  spec is_resend = message.event is :resend(_)
   spec is_old = before.highest is some(highest) and message.number <= highest
   spec is_next = message.number == (before.highest else 0) + 1
 
@@ -147,6 +162,37 @@ pub simd fn Desk.receive(edit self, message: Message) -> Outcome {
   claim if not is_old and message.event is not :resend(_) and (before.is_excluded or not is_next) {
     result != :applied and @is_excluded(message.source)
   }
+
+  // The next message from a source in good standing is applied, and so is any new resend, unless a
+  // quote is out of range.
+  claim (result == :applied)
+    == (not is_old
+      and (is_resend or (is_next and not before.is_excluded))
+      and is_in_range(message.event, @route_count()))
+  claim (result == :excluded(:gap))
+    == (not is_old and not is_resend and not is_next and not before.is_excluded)
+  claim (result == :awaiting_resend) == (not is_old and not is_resend and before.is_excluded)
+  claim if result == :awaiting_resend { identical(@books, old @books) }
+
+  // A message that's applied has just its own effect. Any other new one leaves its source with no
+  // quotes.
+  claim if not is_old {
+    @sources[source].sequence.highest == message.number
+      and @is_excluded(source) == (result != :applied)
+  }
+
+  claim if not is_old {
+    every id: u64 {
+      @live_quote(source, id)
+        == if result == :applied {
+          quote_after(message.event, id, (old self).live_quote(source, id))
+        } else {
+          none
+        }
+    }
+  }
+
+  claim differ_only_in(old self, self, source)
 
   simd512.enable()
   @apply(message)
@@ -172,6 +218,9 @@ pub simd fn Desk.receive_all(edit self, messages: [Message]) -> List<Outcome> {
 // it resends everything, and that message can have any number.
 pub fn Desk.reset_source(edit self, source: Int) {
   require 0 <= source < @source_count()
+  claim @is_excluded(source) and @sources[source].sequence.highest is none
+  claim every id: u64 { @live_quote(source, id) is none }
+  claim differ_only_in(old self, self, source)
 
   proof books_include_source(self, source)
   @sources[source].sequence.reset()

@@ -13,6 +13,7 @@ spec fn Source.is_valid(self) -> Bool {
 inline fn Source.apply(edit self, edit books: Books, message: Message) -> Outcome {
   proved require @is_valid() and books.includes(@quotes)
   claim @is_valid() and keeps_others(old books, old @quotes, books, @quotes)
+  claim if result is :stale | :awaiting_resend { identical(books, old books) }
 
   match @sequence.admit(message.number, message.event is :resend(_)) {
     :apply => {}
@@ -31,6 +32,9 @@ inline fn Source.apply(edit self, edit books: Books, message: Message) -> Outcom
 fn Source.exclude(edit self, edit books: Books, reason: Reason) -> Outcome {
   proved require all_have_tonnage(@quotes.contents()) and books.includes(@quotes)
   claim has_nothing(@quotes.contents()) and keeps_others(old books, old @quotes, books, @quotes)
+  claim result == :excluded(reason)
+    and @sequence.is_excluded
+    and @sequence.highest == old @sequence.highest
 
   @sequence.exclude()
   swap_quotes(edit books, edit @quotes, Quotes())
@@ -40,6 +44,13 @@ fn Source.exclude(edit self, edit books: Books, reason: Reason) -> Outcome {
 inline fn apply_event(edit books: Books, edit quotes: Quotes, event: Event) fails Reason {
   proved require all_have_tonnage(quotes.contents()) and books.includes(quotes)
   claim all_have_tonnage(quotes.contents()) and keeps_others(old books, old quotes, books, quotes)
+  claim succeeds == is_in_range(event, books.size() / 2)
+  claim never fails :gap
+  claim if succeeds {
+    every id: u64 {
+      quote_in(quotes, id) == quote_after(event, id, quote_in(old quotes, id))
+    }
+  }
 
   match event {
     :quote(quote) => put(edit books, edit quotes, quote)
@@ -80,11 +91,18 @@ fn swap_quotes(edit books: Books, edit quotes: Quotes, take incoming: Quotes) {
 }
 
 simd fn table_of(resent: [Quote], route_count: Size) -> Quotes fails Reason {
+  claim succeeds == resent.all(quote => fits(quote, route_count))
+  claim never fails :gap
   claim if succeeds { all_have_tonnage(result.contents()) }
+  claim if succeeds {
+    every id: u64 { quote_in(result, id) == last_with_id(resent, id) }
+  }
 
   var quotes = Quotes(resent.size)
-  for quote in resent {
+  for at, quote in resent {
     invariant all_have_tonnage(quotes.contents())
+      and resent[..at].all(done => fits(done, route_count))
+    invariant every id: u64 { quote_in(quotes, id) == last_with_id(resent[..at], id) }
 
     placed = placement_of(quote, route_count)
     _ = if placed.tonnes == 0 { quotes.remove(quote.id) } else { quotes.put(quote.id, placed) }
