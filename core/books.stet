@@ -10,14 +10,42 @@ import ./slots { Placement }
 // What a book's ladder was just before its first edit since the last report.
 type Snapshot { book: Size, top: Ladder }
 
-// A book is marked as touched exactly when it has a snapshot.
-pub type Books { books: List<Book>, snapshots: List<Snapshot> = [] }
-  claim @books.all(book => book.is_valid())
+pub type Books {
+  books: List<Book>,
+  snapshots: List<Snapshot> = [],
+  pub readonly reported: ProofOnly<List<Ladder>>,  // Each book's ladder at the last report.
+}
+  claim @books.all(book => book.is_valid()) and @reported.all(ladder => ladder.is_valid())
+  claim are_edits_recorded(@books, @snapshots, @reported)
+  claim every method except [report] { @reported == old @reported }
+
+// A book is marked as touched exactly when it has a snapshot, which is of what was reported. Any
+// other book still shows what was reported.
+spec fn are_edits_recorded(books: [Book], snapshots: [Snapshot], reported: [Ladder]) -> Bool {
+  reported.size == books.size
+    and snapshots.all(
+      snapshot => snapshot.book < books.size
+        and books[snapshot.book].is_touched
+        and snapshot.top == reported[snapshot.book]
+    )
+    and (every j in 0..snapshots.size {
+      every i in 0..j { snapshots[i].book != snapshots[j].book }
+    })
+    and every index in 0..books.size {
+      if books[index].is_touched {
+        snapshots.any(snapshot => snapshot.book == index)
+      } else {
+        books[index].top == reported[index]
+      }
+    }
+}
 
 // The tonnage at a key, whether it's on the book's ladder or in reserve.
 pub spec fn Books.total_at(self, book: Int, key: SortKey) -> Int {
   if @books.get(book) is some(found) { found.total_at(key) } else { 0 }
 }
+
+pub spec fn Books.shown(self, book: Int) -> Ladder { @books.get(book)?.top else Ladder {} }
 
 pub fn Books.new(count: Size) -> Books {
   claim result.size() == count
@@ -25,13 +53,18 @@ pub fn Books.new(count: Size) -> Books {
     every key: SortKey { result.total_at(book, key) == 0 }
   }
 
-  Books { books: List.filled(count, Book()) }
+  claim every book in 0..count { result.reported[book] == Ladder {} }
+
+  Books {
+    books: List.filled(count, Book()),
+    reported: proof_only(range_list(0, count).map(_ => Ladder {})),
+  }
 }
 
 pub fn Books.size(self) -> Size { @books.size }
 
 pub fn Books.top(self, index: Size) -> read Ladder {
-  claim result.is_valid()
+  claim result.is_valid() and result == @shown(index)
   claim every key: SortKey {
     result.total_at(key) == if key <= result.last_key() { @total_at(index, key) } else { 0 }
   }
@@ -86,10 +119,10 @@ pub simd fn Books.swap_source(edit self, outgoing: Quotes, incoming: Quotes) {
   var is_affected = List.filled(@books.size, false)
   still_shown = subtract_deep(edit @books, outgoing, edit is_affected)
   staged = stage(edit @books, incoming, edit is_affected)
-  merge(edit @books, staged, is_affected, edit @snapshots)
+  merge(edit @books, staged, is_affected, edit @snapshots, @reported)
   spec merged = self
   for at, placed in still_shown {
-    invariant @size() == merged.size()
+    invariant @size() == merged.size() and @reported == merged.reported
     invariant every book in 0..@size() {
       every key: SortKey {
         @total_at(book, key)
@@ -191,8 +224,11 @@ inline fn merge(
   staged: [Ladder],
   is_affected: [Bool],
   edit snapshots: List<Snapshot>,
+  reported: ProofOnly<List<Ladder>>,
 ) {
   proved require are_staged(books, staged, is_affected)
+  proved require are_edits_recorded(books, snapshots, reported)
+  claim are_edits_recorded(books, snapshots, reported)
   claim books.size == (old books).size and books.all(book => book.is_valid())
   claim every index in 0..books.size {
     every key: SortKey {
@@ -202,7 +238,7 @@ inline fn merge(
   }
 
   for index, edit book in books {
-    invariant books.size == (old books).size
+    invariant books.size == (old books).size and are_edits_recorded(books, snapshots, reported)
     invariant every i in index..books.size { identical(books[i], (old books)[i]) }
     invariant every i in 0..index {
       books[i].is_valid() and every key: SortKey {
@@ -251,11 +287,28 @@ pub fn Books.touched_count(self) -> Size { @snapshots.size }
 // Calls `visit` for each book that was edited since the last report, with its index, its ladder and
 // a mask of the rows that differ.
 pub inline fn Books.report(edit self, visit: fn(Size, Ladder, u32)) {
-  for snapshot in @snapshots {
+  claim @size() == (old self).size()
+  claim every book in 0..@size() {
+    @shown(book) == (old self).shown(book)
+      and @reported[book] == @shown(book)
+      and every key: SortKey { @total_at(book, key) == (old self).total_at(book, key) }
+  }
+
+  for at, snapshot in @snapshots {
+    invariant @books.size == (old @books).size
+    invariant every i in 0..@books.size {
+      @books[i].is_valid()
+        and @books[i].top == (old @books)[i].top
+        and @books[i].is_touched
+          == ((old @books)[i].is_touched and not @snapshots[..at].any(done => done.book == i))
+        and every key: SortKey { @books[i].total_at(key) == (old @books)[i].total_at(key) }
+    }
+
     edit book = @books[snapshot.book]
     book.mark_reported()
     visit(snapshot.book, book.top, book.top.rows_unlike(snapshot.top))
   }
 
   @snapshots.clear()
+  @reported = proof_only(@books.map(book => book.top))
 }
