@@ -72,6 +72,11 @@ pub type Desk { books: Books, sources: List<Source> }
     every key: SortKey { @books.total_at(book, key) == total_of(@sources, book, key) }
   }
   claim @sources.all(source => source.is_valid())
+  claim @books.size() % 2 == 0
+  // Only taking the changes alters what a screen is taken to have.
+  claim every pub method except [take_changes, take_changes_into] {
+    @books.reported == old @books.reported
+  }
 
 pub fn Desk.new(routes: Size, sources: Size) -> Desk {
   claim result.route_count() == routes and result.source_count() == sources
@@ -80,6 +85,12 @@ pub fn Desk.new(routes: Size, sources: Size) -> Desk {
   )
   claim every source in 0..sources {
     every id: u64 { result.live_quote(source, id) is none }
+  }
+
+  claim every route in 0..routes {
+    every side: Side {
+      every position in 0..depth { result.reported_row(route, side, position) is none }
+    }
   }
 
   Desk {
@@ -119,6 +130,9 @@ pub fn Desk.ladder(self, route: Int, side: Side) -> List<Row> {
       result.size == depth and is_better(side, result[depth - 1].price, price)
     }
   }
+
+  // These are the rows that changes are reported for.
+  claim every position in 0..depth { result.get(position) == @row(route, side, position) }
 
   top = @books.top(book_of(route, side))
   var ladder = List<Row>()
@@ -230,6 +244,8 @@ pub fn Desk.reset_source(edit self, source: Int) {
 // Returns the rows that differ from what they were at the last call. At first all rows are empty.
 // A row that has changed and changed back isn't among them.
 pub inline fn Desk.take_changes(edit self) -> List<Change> {
+  claim (old self).is_told_by(result, 0) and is_reported(old self, self)
+
   var changes = List<Change>()
   if @books.touched_count() > 0 {
     // Most edits change one or two rows, and the rest may shift a whole ladder.
@@ -242,20 +258,60 @@ pub inline fn Desk.take_changes(edit self) -> List<Change> {
 
 // Does the same as `take_changes`, but adds to a list that the caller can clear and use again.
 pub inline fn Desk.take_changes_into(edit self, edit changes: List<Change>) {
+  claim (old changes).is_prefix_of(changes)
+  claim (old self).is_told_by(changes, old changes.size) and is_reported(old self, self)
+
   if @books.touched_count() > 0 { @list_changes(edit changes) }
 }
 
 simd fn Desk.list_changes(edit self, edit changes: List<Change>) {
+  claim (old changes).is_prefix_of(changes)
+  claim (old self).is_told_by(changes, old changes.size) and is_reported(old self, self)
+
   simd512.enable()
+  spec start = changes.size
+  spec touched = @books.touched()
+  spec var done = 0
   @books.report((book, top, changed) => {
-    side = Side.all[book % 2]
-    var left: u64 = changed
-    while left != 0 {
-      position = masks.first_set_bit(left)
-      changes.push(Change { route: book / 2, side, position, row: row_at(top, position, side) })
-      left = masks.clear_first_set_bit(left)
+    invariant 0 <= done <= touched.size
+      and (old changes).is_prefix_of(changes)
+      and (old self).are_needed(changes, start)
+    invariant every at in start..changes.size {
+      touched[..done].has(book_for(changes[at].route, changes[at].side))
     }
+
+    invariant every i in 0..done { (old self).are_complete(changes, start, touched[i]) }
+
+    prove book == touched[done]
+    list_rows(edit changes, book, top, changed)
+    spec done += 1
   })
+
+  prove done == touched.size
+  prove every book in 0..@books.size() { (old self).are_complete(changes, start, book) }
+}
+
+// Adds a change for each row in the mask, best first.
+inline fn list_rows(edit changes: List<Change>, book: Size, top: Ladder, changed: u32) {
+  spec start = old changes.size
+  proved require changed < 1 << depth
+  claim (old changes).is_prefix_of(changes)
+    and lists_rows(changes, start, book, top, changed, depth)
+
+  side = Side.all[book % 2]
+  var left: u64 = changed
+  spec var from = 0
+  while left != 0 {
+    invariant 0 <= from <= depth
+      and every k in 0..64 { has_bit(left, k) == (k >= from and has_bit(changed, k)) }
+    invariant (old changes).is_prefix_of(changes)
+      and lists_rows(changes, start, book, top, changed, from)
+
+    position = masks.first_set_bit(left)
+    changes.push(Change { route: book / 2, side, position, row: row_at(top, position, side) })
+    left = masks.clear_first_set_bit(left)
+    spec from = position + 1
+  }
 }
 
 inline fn Desk.prefetch(self, message: Message) {

@@ -47,6 +47,13 @@ pub spec fn Books.total_at(self, book: Int, key: SortKey) -> Int {
 
 pub spec fn Books.shown(self, book: Int) -> Ladder { @books.get(book)?.top else Ladder {} }
 
+// The books that the next report will visit, in order.
+pub spec fn Books.touched(self) -> [Size] {
+  claim every book in 0..@size() { result.has(book) or @reported.get(book) == @shown(book) }
+
+  @snapshots.map(snapshot => snapshot.book)
+}
+
 pub fn Books.new(count: Size) -> Books {
   claim result.size() == count
   claim every book in 0..count {

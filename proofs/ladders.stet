@@ -8,12 +8,38 @@ spec fn total_of(sources: [Source], book: Int, key: SortKey) -> Int {
 
 // What the other sources have in the books is the same as before.
 spec fn keeps_others(before: Books, had: Quotes, after: Books, has: Quotes) -> Bool {
-  after.size() == before.size() and every book in 0..after.size() {
-    every key: SortKey {
-      after.total_at(book, key) - total_in(has.contents(), book, key)
-        == before.total_at(book, key) - total_in(had.contents(), book, key)
+  after.size() == before.size()
+    and after.reported == before.reported
+    and every book in 0..after.size() {
+      every key: SortKey {
+        after.total_at(book, key) - total_in(has.contents(), book, key)
+          == before.total_at(book, key) - total_in(had.contents(), book, key)
+      }
     }
-  }
+}
+
+// The changes from `start` on are for the mask's rows before `end`, in order.
+spec fn lists_rows(
+  changes: [Change],
+  start: Size,
+  book: Size,
+  top: Ladder,
+  mask: u32,
+  end: Int,
+) -> Bool {
+  (every at in start..changes.size {
+    change = changes[at]
+    book_for(change.route, change.side) == book
+      and 0 <= change.position < end
+      and has_bit(mask, change.position)
+      and change.row == row_in(top, change.side, change.position)
+      and every earlier in start..at { changes[earlier].position < change.position }
+  })
+    and every position in 0..end {
+      if has_bit(mask, position) {
+        any at in start..changes.size { changes[at].position == position }
+      }
+    }
 }
 
 proof fn books_include_source(desk: Desk, source: Int) {
@@ -22,7 +48,7 @@ proof fn books_include_source(desk: Desk, source: Int) {
 }
 
 proof fn quoted_is_total(contents: Contents, route: Size, side: Side, price: Int) {
-  spec book = 2 * route + if side == :bid { 0 } else { 1 }
+  spec book = book_for(route, side)
   spec key = if side == :bid { -price } else { price }
   claim quoted_at(contents, route, side, price)
     == if -(1 << 31) <= key < rows.vacant { total_in(contents, book, SortKey(key)) } else { 0 }
@@ -33,7 +59,7 @@ proof fn quoted_is_total(contents: Contents, route: Size, side: Side, price: Int
 proof fn tonnage_is_total(desk: Desk, route: Size, side: Side, price: Int) {
   require route < desk.route_count()
 
-  spec book = 2 * route + if side == :bid { 0 } else { 1 }
+  spec book = book_for(route, side)
   spec key = if side == :bid { -price } else { price }
   claim desk.tonnage_at(route, side, price)
     == if -(1 << 31) <= key < rows.vacant { desk.books.total_at(book, SortKey(key)) } else { 0 }
@@ -48,4 +74,16 @@ proof fn tonnage_is_total(desk: Desk, route: Size, side: Side, price: Int) {
   } by {
     quoted_is_total(source.quotes.contents(), route, side, price)
   }
+}
+
+// A screen that applies the changes in order ends up with the ladder's row in each place.
+pub proof fn screen_matches(desk: Desk, changes: [Change], route: Int, side: Side, position: Int) {
+  require desk.is_told_by(changes, 0) and 0 <= route < desk.route_count() and 0 <= position < depth
+  claim desk.row(route, side, position)
+    == match changes.find_last_where(change => is_for(change, route, side, position)) {
+      some(at) => changes[at].row
+      none => desk.reported_row(route, side, position)
+    }
+
+  prove desk.are_complete(changes, 0, book_for(route, side))
 }
