@@ -214,18 +214,44 @@ pub simd fn Desk.receive(edit self, message: Message) -> Outcome {
 
 // Does the same as calling `receive` on each message in turn, and returns their outcomes. It's
 // faster in a large market, because it starts loading what a message needs before its turn comes.
+// If any of them is from a source that the desk doesn't have, it panics before it applies one.
 pub simd fn Desk.receive_all(edit self, messages: [Message]) -> List<Outcome> {
-  require messages.all(message => 0 <= message.source < @source_count())
+  claim same as Desk.receive_each
 
   simd512.enable()
+  @check_sources(messages)
   var outcomes = List.filled(messages.size, Outcome.applied)
   for at, message in messages {
+    invariant identical(self, Desk.receive_each.after(at).self)
+      and @sources.size == old @sources.size
+    invariant outcomes.size == messages.size
+      and outcomes[..at] == Desk.receive_each.after(at).outcomes
+    invariant every later in at..outcomes.size { outcomes[later] == :applied }
+
     if messages.get(at + lookahead) is some(later) { @prefetch(later) }
     outcome = @apply(message)
     if outcome is not :applied { outcomes[at] = outcome }
   }
 
   outcomes
+}
+
+// The plain version of `receive_all`, which only its claim uses.
+fn Desk.receive_each(edit self, messages: [Message]) -> List<Outcome> {
+  @check_sources(messages)
+  var outcomes = List<Outcome>()
+  for message in messages { outcomes.push(@receive(message)) }
+  outcomes
+}
+
+// This isn't a `require` of `receive_all`, since with `same as`, each caller would have to prove
+// it.
+inline fn Desk.check_sources(self, messages: [Message]) {
+  claim every at in 0..messages.size { 0 <= messages[at].source < @source_count() }
+
+  if not messages.all(message => 0 <= message.source < @source_count()) {
+    panic("a message is from a source that the desk doesn't have")
+  }
 }
 
 // Call this when a source disconnects, or starts its numbers again. Its quotes are left out until
@@ -315,6 +341,10 @@ inline fn list_rows(edit changes: List<Change>, book: Size, top: Ladder, changed
 }
 
 inline fn Desk.prefetch(self, message: Message) {
+  proved require 0 <= message.source < @source_count()
+  claim never panics
+  claim terminates
+
   id = match message.event {
     :quote(quote) => quote.id
     :withdrawal(id) => id

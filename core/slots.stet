@@ -18,8 +18,14 @@ pub trait Slot: Plain {
 
   // Returns none if one of the numbers is too large for this kind of slot.
   pack(stem: Stem, placed: Placement) -> Self?
+
   stem(self) -> u64
+    claim never panics
+    claim terminates
+
   placement(self) -> Placement
+    claim never panics
+    claim terminates
 }
 
 // From the lowest bit up, it has 20 bits of tonnage, 14 of stem, 12 of book and 18 of signed key.
