@@ -1,6 +1,6 @@
 // Plays random trading sessions on a desk and on the plain model, and compares them.
 
-import ladders { Desk, Event, Message, Outcome, Quote, Row, Side, max_price, max_tonnes }
+import ladders { Change, Desk, Event, Message, Outcome, Quote, Row, Side, max_price, max_tonnes }
 import random
 import ./model { Model }
 
@@ -102,14 +102,24 @@ test "after each message, every ladder is the top of a plain sort" (seed: u32) {
   }
 }
 
+// Says whether each ladder's changes are together, with the best row first.
+fn are_grouped(changes: [Change]) -> Bool {
+  places = changes.map(change => (change.route, change.side))
+  groups = changes.chunks_by(change => (change.route, change.side))
+  groups.size == Set.of(places).size
+    and groups.all(group => group.map(change => change.position).is_sorted())
+}
+
 fn Market.play_to_screen(edit self) {
   var screen = Map<(Int, Side, Int), Row>()
   var desk = Desk(@routes, @numbers.size), model = Model { routes: @routes }
   for _ in 0..80 {
     for _ in 0..@rarely(4, [0, 3, 20], 1) { @step(edit desk, edit model) }
 
+    changes = desk.take_changes()
+    expect are_grouped(changes)
     var seen = Set<(Int, Side, Int)>()
-    for change in desk.take_changes() {
+    for change in changes {
       cell = (change.route, change.side, change.position)
       expect not seen.has(cell) and screen.get(cell) != change.row
       _ = seen.add(cell)
