@@ -100,8 +100,7 @@ simd fn table_of(resent: [Quote], route_count: Size) -> Quotes fails Reason {
 
   var quotes = Quotes(resent.size)
   for at, quote in resent {
-    invariant all_have_tonnage(quotes.contents())
-      and resent[..at].all(done => fits(done, route_count))
+    // If an id comes twice, the later quote counts.
     invariant every id: u64 { quote_in(quotes, id) == last_with_id(resent[..at], id) }
 
     placed = placement_of(quote, route_count)

@@ -131,7 +131,6 @@ inline fn Book.reserve_hidden_rows(edit self, ladder: Ladder) {
   }
 
   for at in reverse 0..depth {
-    invariant @top == old @top and @is_touched == old @is_touched
     invariant every k in at..depth { ladder.keys[k] == vacant or ladder.keys[k] > @last_shown() }
     invariant every key: SortKey {
       @reserve.total_at(key)

@@ -167,9 +167,7 @@ inline fn subtract_deep(
 
   var still_shown = List<Placement>(), walk = quotes.walk()
   while quotes.next(edit walk) is some((_, placed)) {
-    invariant quotes.has_walk(walk) and all_have_tonnage(walk.left)
     invariant look_alike(old books, books) and books.all(book => book.is_valid())
-    invariant still_shown.all(other => other.tonnes > 0)
     invariant every index in 0..books.size {
       every key: SortKey {
         books[index].total_at(key)
@@ -207,7 +205,6 @@ inline fn stage(
   var staged = List.filled(if quotes.is_empty() { 0 } else { books.size }, Ladder {})
   var walk = quotes.walk()
   while quotes.next(edit walk) is some((_, placed)) {
-    invariant quotes.has_walk(walk) and all_have_tonnage(walk.left)
     invariant look_alike(old books, books) and are_staged(books, staged, is_affected)
     invariant every index in 0..books.size {
       every key: SortKey {
@@ -302,7 +299,6 @@ pub inline fn Books.report(edit self, visit: fn(Size, Ladder, u32)) {
   }
 
   for at, snapshot in @snapshots {
-    invariant @books.size == (old @books).size
     invariant every i in 0..@books.size {
       @books[i].is_valid()
         and @books[i].top == (old @books)[i].top

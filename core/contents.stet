@@ -47,12 +47,9 @@ pub spec fn has_nothing(contents: Contents) -> Bool {
 pub proof fn nothing_totals_zero(contents: Contents, book: Int, key: SortKey) {
   about total_in(contents, book, key)
   claim if has_nothing(contents) { total_in(contents, book, key) == 0 }
-
-  unfold total_in(contents, book, key)
-  if contents.entry_list().first() is some(entry) { prove contents.get(entry.key) is not none }
 }
 
-// A total depends on which quotes there are, and not on their order.
+// An update moves a total by the difference between the two quotes' shares of it.
 pub proof fn update_moves_total(
   before: Contents,
   after: Contents,
@@ -71,30 +68,16 @@ pub proof fn update_moves_total(
       + share_of(placed, book, key)
   claim total_in(before, book, key) >= share_of(before.get(id), book, key)
 
-  total_without(before, id, book, key)
-  total_without(after, id, book, key)
   equal_totals(before.without(id), after.without(id), book, key)
 }
 
-proof fn total_without(contents: Contents, id: u64, book: Int, key: SortKey) {
-  claim total_in(contents, book, key)
-    == total_in(contents.without(id), book, key) + share_of(contents.get(id), book, key)
-
-  unfold total_in(contents, book, key)
-  unfold total_in(contents.without(id), book, key)
-}
-
+// A total depends on which quotes there are, and not on their order.
 proof fn equal_totals(a: Contents, b: Contents, book: Int, key: SortKey) {
   require every id: u64 { a.get(id) == b.get(id) }
   decreases a.size()
   claim total_in(a, book, key) == total_in(b, book, key)
 
   if a.entry_list().first() is some(entry) {
-    total_without(a, entry.key, book, key)
-    total_without(b, entry.key, book, key)
     equal_totals(a.without(entry.key), b.without(entry.key), book, key)
-  } else {
-    nothing_totals_zero(a, book, key)
-    nothing_totals_zero(b, book, key)
   }
 }

@@ -203,7 +203,6 @@ fn Reserve.move_window(edit self, last_shown: i32) {
   var moved = List<Level>()
   if @cells.take() is some(cells) {
     for at, tonnes in cells {
-      invariant moved.all(level => level.tonnes > 0)
       invariant every key: SortKey {
         total_in(moved, key) == if key - @first_key < at { (old self).in_window(key) } else { 0 }
       }

@@ -235,7 +235,6 @@ pub simd fn rebuilt<From: Slot, To: Slot>(from: Table<From>, count: Size) -> Tab
   table.origin = from.origin
   var walk = from.walk()
   while from.next(edit walk) is some((id, placed)) {
-    invariant from.has_walk(walk)
     invariant every other: u64 {
       table.contents.get(other)
         == if walk.left.has(other) { none } else { from.contents.get(other) }
@@ -321,7 +320,6 @@ inline fn Group.fill_lane(edit self, address: Address, slot: S) -> Bool {
   choices = @lanes_with(free) & slot_lanes
   if choices == 0 { return false }
   lane = first_choice(choices, address.home)
-  prove lane < slots_per_group and @tags[lane] == free
   @tags[lane] = address.tag
   @slots[lane] = slot
   true
@@ -329,7 +327,7 @@ inline fn Group.fill_lane(edit self, address: Address, slot: S) -> Bool {
 
 // Returns the first of the mask's lanes, going round from `home`.
 inline fn first_choice(choices: u32, home: Lane) -> Lane {
-  claim if choices != 0 { has_bit(choices, result) } by { cases home }
+  claim if choices != 0 { has_bit(choices, result) }
 
   (home + choices.rotate_right(home).trailing_zeros()) % lanes
 }

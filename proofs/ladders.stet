@@ -47,15 +47,6 @@ proof fn books_include_source(desk: Desk, source: Int) {
   claim desk.books.includes(desk.sources[source].quotes)
 }
 
-proof fn quoted_is_total(contents: Contents, route: Size, side: Side, price: Int) {
-  spec book = book_for(route, side)
-  spec key = if side == :bid { -price } else { price }
-  claim quoted_at(contents, route, side, price)
-    == if -(1 << 31) <= key < rows.vacant { total_in(contents, book, SortKey(key)) } else { 0 }
-
-  if -(1 << 31) <= key < rows.vacant { unfold total_in(contents, book, SortKey(key)) }
-}
-
 proof fn tonnage_is_total(desk: Desk, route: Size, side: Side, price: Int) {
   require route < desk.route_count()
 
@@ -71,8 +62,6 @@ proof fn tonnage_is_total(desk: Desk, route: Size, side: Side, price: Int) {
       } else {
         0
       }
-  } by {
-    quoted_is_total(source.quotes.contents(), route, side, price)
   }
 }
 
