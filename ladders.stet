@@ -144,13 +144,7 @@ pub fn Desk.ladder(self, route: Int, side: Side) -> List<Row> {
   }
 
   prove every price: Int {
-    spec key = if side == :bid { -price } else { price }
-    @tonnage_at(route, side, price)
-      == if -(1 << 31) <= key < rows.vacant {
-        @books.total_at(book_of(route, side), SortKey(key))
-      } else {
-        0
-      }
+    @tonnage_at(route, side, price) == booked_at(@books, route, side, price)
   } by {
     tonnage_is_total(self, route, side, price)
   }
@@ -244,8 +238,7 @@ fn Desk.receive_each(edit self, messages: [Message]) -> List<Outcome> {
   outcomes
 }
 
-// This isn't a `require` of `receive_all`, since with `same as`, each caller would have to prove
-// it.
+// As a `require` beside `same as`, this would be something that every caller had to prove.
 inline fn Desk.check_sources(self, messages: [Message]) {
   claim every at in 0..messages.size { 0 <= messages[at].source < @source_count() }
 

@@ -1,5 +1,5 @@
-// The terms that the desk's claims use. None of this is compiled, and it shares no helper with the
-// code, so that a slip in one can't hide in both.
+// The terms that the desk's claims use. None of this is compiled. It works out books and prices for
+// itself, so that a slip in the code's own arithmetic can't hide in the claims too.
 
 part of ladders
 

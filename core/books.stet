@@ -1,5 +1,7 @@
 // Every route's books, with what the edited ones showed at the last report.
 
+part proofs/books
+
 import cpu/simd512
 import ./book { Book }
 import ./contents { all_have_tonnage, share_of, total_in }
@@ -43,6 +45,15 @@ spec fn are_edits_recorded(books: [Book], snapshots: [Snapshot], reported: [Ladd
 // The tonnage at a key, whether it's on the book's ladder or in reserve.
 pub spec fn Books.total_at(self, book: Int, key: SortKey) -> Int {
   if @books.get(book) is some(found) { found.total_at(key) } else { 0 }
+}
+
+// Says whether each total is at least as large as the quotes' part of it.
+pub spec fn Books.includes(self, quotes: Quotes) -> Bool {
+  every book in 0..@size() {
+    every key: SortKey {
+      total_in(quotes.contents(), book, key) <= @total_at(book, key)
+    }
+  }
 }
 
 pub spec fn Books.shown(self, book: Int) -> Ladder { @books.get(book)?.top else Ladder {} }
@@ -254,36 +265,6 @@ inline fn merge(
     book.touch(top => snapshots.push(Snapshot { book: index, top }))
     if staged.get(index) is some(ladder) and ladder.keys[0] != vacant { book.merge(ladder) }
   }
-}
-
-// Says whether each total is at least as large as the quotes' part of it.
-pub spec fn Books.includes(self, quotes: Quotes) -> Bool {
-  every book in 0..@size() {
-    every key: SortKey {
-      total_in(quotes.contents(), book, key) <= @total_at(book, key)
-    }
-  }
-}
-
-// They differ only in what's in reserve.
-spec fn look_alike(a: [Book], b: [Book]) -> Bool {
-  a.size == b.size
-    and every i in 0..a.size { a[i].top == b[i].top and a[i].is_touched == b[i].is_touched }
-}
-
-spec fn are_staged(books: [Book], staged: [Ladder], is_affected: [Bool]) -> Bool {
-  every i in 0..books.size {
-    books[i].is_valid_with(ladder_at(staged, i))
-      and (is_affected.get(i) == true or ladder_at(staged, i) == Ladder {})
-  }
-}
-
-spec fn ladder_at(staged: [Ladder], index: Int) -> Ladder { staged.get(index) else Ladder {} }
-
-spec fn listed_total(placements: [Placement], book: Int, key: SortKey) -> Int {
-  claim result >= 0
-
-  placements.sum(placed => share_of(placed, book, key))
 }
 
 pub fn Books.touched_count(self) -> Size { @snapshots.size }

@@ -46,6 +46,7 @@ pub type Table<S: Slot> {
   origin: u64 = 0,  // Ids are counted from here, so that large ones may still have small stems.
   filled: Int = 0,
   spilled: Map<u64, Placement> = Map(),
+  // The plain map that all of this stands for.
   pub readonly contents: ProofOnly<Contents> = proof_only(SpecMap()),
 }
   claim @groups.size > 0 and @filled + @spilled.size == @contents.size()
@@ -166,7 +167,7 @@ pub type Walk {
   groups_begun: Size = 0,
   lanes_left: u64 = 0,  // The slots that it has yet to visit in the last of those groups.
   spills_done: Size = 0,
-  pub readonly left: ProofOnly<Contents>,
+  pub readonly left: ProofOnly<Contents>,  // The quotes that it has yet to return.
 }
 
 // The quotes that the walk has left are just those that are ahead of it in this table.

@@ -1,4 +1,4 @@
-// Lemmas that tie the books' totals to the sources' quotes.
+// Terms and lemmas that tie the books' totals to the sources' quotes, and the changes to a screen.
 
 part of ladders
 
@@ -47,14 +47,22 @@ proof fn books_include_source(desk: Desk, source: Int) {
   claim desk.books.includes(desk.sources[source].quotes)
 }
 
+// What the books hold at a price, which is nothing if no key stands for it.
+spec fn booked_at(books: Books, route: Int, side: Side, price: Int) -> Int {
+  key = if side == :bid { -price } else { price }
+  if -(1 << 31) <= key < rows.vacant {
+    books.total_at(book_for(route, side), SortKey(key))
+  } else {
+    0
+  }
+}
+
 proof fn tonnage_is_total(desk: Desk, route: Size, side: Side, price: Int) {
   require route < desk.route_count()
+  claim desk.tonnage_at(route, side, price) == booked_at(desk.books, route, side, price)
 
   spec book = book_for(route, side)
   spec key = if side == :bid { -price } else { price }
-  claim desk.tonnage_at(route, side, price)
-    == if -(1 << 31) <= key < rows.vacant { desk.books.total_at(book, SortKey(key)) } else { 0 }
-
   prove every source in desk.sources {
     quoted_at(source.quotes.contents(), route, side, price)
       == if -(1 << 31) <= key < rows.vacant {
