@@ -65,15 +65,27 @@ In bench/main.stet, each message goes to a random route.
 | 1 | 2 | 1,000,000 | 1,400 ns | 1,400 ns | 400 ms |
 
 ## What's proved
-- `receive` calls a message stale exactly when its number is no higher than the highest recorded for its source, and then changes nothing.
-- A message that skips a number leaves its source marked as excluded, unless it's a resend. While a source is so marked, `receive` applies none of its messages but a resend.
-- In a sorted ladder, the search finds a price's right place. Opening or closing a place moves the other rows intact.
-- Given two sorted rows of prices, the merge network returns the best eight, in order and once each. A source's tonnage is added to the row with the same price, and to no row whose price it lacks.
-- The range check accepts exactly the quotes within the limits above.
-- A quote that's packed into a hash table's slot unpacks to the numbers that went in.
-- Comparing two ladders marks exactly the rows that differ.
+These hold for a desk of any size, after any series of calls. The claims are in ladders.stet, and the words that they use are defined in terms.stet.
+
+- **Ladders.** `ladder` returns the best prices of all live quotes, best first, each with the exact total of its tonnage. A quoted price is only left out if the ladder is full of better ones. So when a visible price goes, the next best takes its place.
+- **Live quotes.** A new desk has none. A message that's applied stores its quote, withdraws its id or replaces all its source's quotes, and changes no other quote. A quote for 0 tonnes is a withdrawal, and if a resend has an id twice, the later quote counts.
+- **Valid messages are applied.** `receive` applies a message exactly when its quotes are within the limits above, and it's either the next one from a source in good standing or a resend with a new number.
+- **Repeats.** A message is stale exactly when its number is no higher than the highest recorded for its source, and then it changes nothing. Any other message has its number recorded.
+- **Gaps.** A new message that isn't applied leaves its source excluded, as `reset_source` does. An excluded source has no quotes on any ladder or in reserve, and only a resend ends that. A message that's ignored while it waits changes no ladder.
+- **Changes.** `take_changes` lists exactly the rows that differ from what was last reported, each once and with what it shows now. So a screen that starts empty and applies them all matches the ladders. `take_changes_into` does the same, and keeps what the list already had. Neither changes a ladder or a quote.
+- **Batches.** `receive_all` returns the same outcomes as `receive` on each message in turn, and leaves the desk the same.
+
+Those rest on claims about each part in core/, which are proved too: the shuffles, the merge network, the reserve and the hash table.
+
+The proofs are about calls that return, so they don't rule out a panic. They take the number of rows and the limits on a quote from the package's own constants, and they assume the claims of Stet's Map and SortedMap.
 
 ## What's only tested
-That those parts add up to the right ladders is tested, on random sessions against a plain sort of all live quotes (tests/model.tests), and on two million messages over 500 routes (test/full_size.stet). That covers finding a quote by its id, the order and totals of the rows, promotion from reserve, taking an excluded source's quotes off the ladders, resends, batches and the list of changes. test/busy_desk.stet also checks that a million messages of each feed above give the changes that they did before the package was tuned.
+- That valid input never panics or hangs.
+- That a ladder has eight rows, and that the limits on a quote are the numbers above.
+- Which reason and which quote `:excluded` names, when a quote is out of range.
+- That changes come grouped by ladder, with the best row first.
 
-Totals are 64-bit, and are checked at run time, so they never wrap. Passing a source that the desk doesn't have panics, and so does asking for the ladder of an unknown route.
+Random sessions are compared with a plain sort of all live quotes (tests/model.tests), on tiny desks and on one of 16,385 routes. test/full_size.stet plays two million messages over 500 routes, and over one very deep route. test/busy_desk.stet checks that a million messages of each feed above give the changes that they did before the package was tuned. Speed and memory are only measured by hand.
+
+## What's checked at run time
+Totals are 64-bit, and one that overflowed would panic and not wrap. Passing a source that the desk doesn't have panics, and so does asking for the ladder of an unknown route. `receive_all` checks all its messages' sources before it applies any.
