@@ -65,7 +65,7 @@ In bench/main.stet, each message goes to a random route.
 | 1 | 2 | 1,000,000 | 1,400 ns | 1,400 ns | 400 ms |
 
 ## What's proved
-These hold for a desk of any size, after any series of calls. The claims are in ladders.stet, and the words that they use are defined in terms.stet.
+These hold for a desk of any size, after any series of calls. The claims are in core/desk.stet, and the words that they use are defined in core/terms.stet.
 
 - **Ladders.** `ladder` returns the best prices of all live quotes, best first, each with the exact total of its tonnage. A quoted price is only left out if the ladder is full of better ones. So when a visible price goes, the next best takes its place.
 - **Live quotes.** A new desk has none. A message that's applied stores its quote, withdraws its id or replaces all its source's quotes, and changes no other quote. A quote for 0 tonnes is a withdrawal, and if a resend has an id twice, the later quote counts.
@@ -75,7 +75,7 @@ These hold for a desk of any size, after any series of calls. The claims are in 
 - **Changes.** `take_changes` lists exactly the rows that differ from what was last reported, each once and with what it shows now. So a screen that starts empty and applies them all matches the ladders. `take_changes_into` does the same, and keeps what the list already had. Neither changes a ladder or a quote.
 - **Batches.** `receive_all` returns the same outcomes as `receive` on each message in turn, and leaves the desk the same.
 
-Those rest on claims about each part in core/, which are proved too: the shuffles, the merge network, the reserve and the hash table.
+Those rest on claims about each part, which are proved too: the shuffles, the merge network, the reserve and the hash table.
 
 The proofs are about calls that return, so they don't rule out a panic. They take the number of rows and the limits on a quote from the package's own constants, and they assume the claims of Stet's Map and SortedMap.
 

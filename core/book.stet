@@ -59,7 +59,7 @@ pub inline fn Book.mark_reported(edit self) { @is_touched = false }
 
 // Adds tonnage, or with a negative change takes away some that was added before. If that shows on
 // the ladder, the book is touched first.
-pub inline fn Book.adjust(edit self, key: SortKey, change: Int, keep: fn(Ladder)) {
+internal inline fn Book.adjust(edit self, key: SortKey, change: Int, keep: fn(Ladder)) {
   proved require @is_valid() and change != 0 and @total_at(key) + change >= 0
   claim @is_valid() and is_adjusted(old self, self, key, change)
 
@@ -72,7 +72,7 @@ pub inline fn Book.adjust(edit self, key: SortKey, change: Int, keep: fn(Ladder)
 }
 
 // Does the same if the key is too deep for the ladder, and otherwise returns false.
-pub inline fn Book.adjust_if_deep(edit self, key: SortKey, change: Int) -> Bool {
+internal inline fn Book.adjust_if_deep(edit self, key: SortKey, change: Int) -> Bool {
   proved require @top.is_valid() and change != 0 and @total_at(key) + change >= 0
   claim result == (key > @top.last_key())
   claim @top == old @top and @is_touched == old @is_touched
@@ -85,7 +85,7 @@ pub inline fn Book.adjust_if_deep(edit self, key: SortKey, change: Int) -> Bool 
 
 // Adds a quote from a source that's resending. If it might be shown, it goes in that source's own
 // ladder, which has to be passed to `merge` before the book is edited in any other way.
-pub inline fn Book.stage(edit self, edit staged: Ladder, key: SortKey, tonnes: Int) {
+internal inline fn Book.stage(edit self, edit staged: Ladder, key: SortKey, tonnes: Int) {
   proved require @is_valid_with(staged) and tonnes > 0
   claim @is_valid_with(staged) and @top == old @top and @is_touched == old @is_touched
   claim every other: SortKey {
@@ -102,7 +102,7 @@ pub inline fn Book.stage(edit self, edit staged: Ladder, key: SortKey, tonnes: I
 }
 
 // Merges a source's ladder with that of the other sources, and keeps what's left over in reserve.
-pub inline fn Book.merge(edit self, staged: Ladder) {
+internal inline fn Book.merge(edit self, staged: Ladder) {
   proved require @is_valid_with(staged)
   claim @is_valid() and @is_touched == old @is_touched
   claim every key: SortKey {

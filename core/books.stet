@@ -90,14 +90,14 @@ pub fn Books.top(self, index: Size) -> read Ladder {
   @books[index].top
 }
 
-pub inline fn Books.add(edit self, placed: Placement) {
+internal inline fn Books.add(edit self, placed: Placement) {
   proved require placed.tonnes > 0
 
   @adjust(placed.book, placed.key, placed.tonnes)
 }
 
 // Takes away a quote that was added before.
-pub inline fn Books.subtract(edit self, placed: Placement) {
+internal inline fn Books.subtract(edit self, placed: Placement) {
   proved require placed.tonnes > 0
   proved require placed.book >= @size() or placed.tonnes <= @total_at(placed.book, placed.key)
 
@@ -120,7 +120,7 @@ inline fn Books.adjust(edit self, book: Size, key: SortKey, change: Int) {
 
 // Takes out all of one source's quotes, and puts others in. It builds the source's ladders on their
 // own, and then merges each with the other sources' just once.
-pub simd fn Books.swap_source(edit self, outgoing: Quotes, incoming: Quotes) {
+internal simd fn Books.swap_source(edit self, outgoing: Quotes, incoming: Quotes) {
   proved require all_have_tonnage(outgoing.contents()) and all_have_tonnage(incoming.contents())
   proved require @includes(outgoing)
   claim @size() == (old self).size()

@@ -14,7 +14,7 @@ spec fn are_best_of(best: Keys, a: Keys, b: Keys) -> Bool {
 }
 
 // Returns the best eight rows of both ladders together, each with the total of their tonnages.
-pub inline fn merge_ladders(a: Ladder, b: Ladder) -> Ladder {
+internal inline fn merge_ladders(a: Ladder, b: Ladder) -> Ladder {
   proved require a.is_valid() and b.is_valid()
   claim result.is_valid() and result.last_key() <= min(a.last_key(), b.last_key())
   claim every key: SortKey {

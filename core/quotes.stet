@@ -71,7 +71,7 @@ pub fn Quotes.walk(self) -> Walk {
 }
 
 // Returns the walk's next id and placement, in no useful order.
-pub inline fn Quotes.next(self, edit walk: Walk) -> (u64, Placement)? {
+internal inline fn Quotes.next(self, edit walk: Walk) -> (u64, Placement)? {
   proved require @has_walk(walk)
   claim @has_walk(walk) and is_step(old walk.left, walk.left, result)
 

@@ -59,7 +59,7 @@ pub fn Reserve.new() -> Reserve {
 
 // Adds tonnage, or with a negative change takes away some that was added before. The ladder's last
 // key says where the window should be, and has no effect on any total.
-pub inline fn Reserve.adjust(edit self, key: SortKey, change: Int, last_shown: i32) {
+internal inline fn Reserve.adjust(edit self, key: SortKey, change: Int, last_shown: i32) {
   proved require change != 0 and @total_at(key) + change >= 0
   claim is_adjusted(old self, self, key, change)
 
@@ -67,7 +67,7 @@ pub inline fn Reserve.adjust(edit self, key: SortKey, change: Int, last_shown: i
 }
 
 // Removes and returns the best level. No key in reserve may be as good as `last_shown`.
-pub inline fn Reserve.pop_best(edit self, last_shown: i32) -> Level? {
+internal inline fn Reserve.pop_best(edit self, last_shown: i32) -> Level? {
   proved require every key: SortKey {
     if key <= last_shown { @total_at(key) == 0 }
   }

@@ -53,7 +53,7 @@ pub fn SparseLevels.is_empty(self) -> Bool {
   @keys.is_empty() and @far is none
 }
 
-pub simd fn SparseLevels.add(edit self, key: SortKey, tonnes: Int) {
+internal simd fn SparseLevels.add(edit self, key: SortKey, tonnes: Int) {
   proved require tonnes > 0
   claim every other: SortKey {
     @total_at(other) == (old self).total_at(other) + if other == key { tonnes } else { 0 }
@@ -75,7 +75,7 @@ pub simd fn SparseLevels.add(edit self, key: SortKey, tonnes: Int) {
 }
 
 // Takes away tonnage that was added before.
-pub simd fn SparseLevels.subtract(edit self, key: SortKey, tonnes: Int) {
+internal simd fn SparseLevels.subtract(edit self, key: SortKey, tonnes: Int) {
   proved require 0 < tonnes <= @total_at(key)
   claim every other: SortKey {
     @total_at(other) == (old self).total_at(other) - if other == key { tonnes } else { 0 }

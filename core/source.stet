@@ -1,6 +1,6 @@
 // Applies one source's messages to its own quotes, and to the books that all sources share.
 
-part of ladders
+part of desk
 
 type Source { sequence: Sequence, quotes: Quotes }
 

@@ -1,6 +1,6 @@
 // Terms and lemmas that tie the books' totals to the sources' quotes, and the changes to a screen.
 
-part of ladders
+part of desk
 
 spec fn total_of(sources: [Source], book: Int, key: SortKey) -> Int {
   sources.sum(source => total_in(source.quotes.contents(), book, key))

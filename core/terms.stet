@@ -1,7 +1,7 @@
 // The terms that the desk's claims use. None of this is compiled. It works out books and prices for
 // itself, so that a slip in the code's own arithmetic can't hide in the claims too.
 
-part of ladders
+part of desk
 
 // The source's live quote with this id, if it has one.
 pub spec fn Desk.live_quote(self, source: Int, id: u64) -> Quote? {
