@@ -92,6 +92,12 @@ pub fn Books.top(self, index: Size) -> read Ladder {
 
 internal inline fn Books.add(edit self, placed: Placement) {
   proved require placed.tonnes > 0
+  claim @size() == (old self).size()
+  claim every book in 0..@size() {
+    every key: SortKey {
+      @total_at(book, key) == (old self).total_at(book, key) + share_of(placed, book, key)
+    }
+  }
 
   @adjust(placed.book, placed.key, placed.tonnes)
 }
@@ -100,6 +106,12 @@ internal inline fn Books.add(edit self, placed: Placement) {
 internal inline fn Books.subtract(edit self, placed: Placement) {
   proved require placed.tonnes > 0
   proved require placed.book >= @size() or placed.tonnes <= @total_at(placed.book, placed.key)
+  claim @size() == (old self).size()
+  claim every book in 0..@size() {
+    every key: SortKey {
+      @total_at(book, key) == (old self).total_at(book, key) - share_of(placed, book, key)
+    }
+  }
 
   @adjust(placed.book, placed.key, -Int(placed.tonnes))
 }

@@ -12,7 +12,7 @@ import ../ladders {
   Change, Event, Message, Outcome, Quote, Reason, Row, Side, depth, max_price, max_tonnes,
 }
 import ./books { Books }
-import ./contents { Contents, all_have_tonnage, has_nothing, total_in }
+import ./contents { Contents, all_have_tonnage, has_nothing, share_of, total_in }
 import ./ladder as rows { Ladder, SortKey }
 import ./quotes { Quotes }
 import ./sequence { Sequence }

@@ -26,6 +26,21 @@ internal inline fn merge_ladders(a: Ladder, b: Ladder) -> Ladder {
   prove every k in 0..depth { merged.keys[k] <= a.keys[k] and merged.keys[k] <= b.keys[k] }
   add_matching(edit merged, a)
   add_matching(edit merged, b)
+
+  // A key that's good enough to be shown, but isn't, wasn't in either ladder.
+  prove every key: SortKey {
+    if key <= merged.last_key() and not merged.keys.has(key) {
+      not a.keys.has(key) and not b.keys.has(key)
+    }
+  }
+
+  // Each row has the total from both.
+  prove every k in 0..depth {
+    if SortKey.of(merged.keys[k]) is some(key) {
+      key <= merged.last_key() and merged.tonnes[k] == a.total_at(key) + b.total_at(key)
+    }
+  }
+
   merged
 }
 

@@ -70,7 +70,19 @@ inline fn put(edit books: Books, edit quotes: Quotes, quote: Quote) fails Reason
 
   // Adding comes first, so that no row closes and opens again when only the tonnage changes.
   books.add(placed)
-  if quotes.put(quote.id, placed) is some(replaced) { books.subtract(replaced) }
+  replaced = quotes.put(quote.id, placed)
+
+  // The source's own totals move just as the books' do.
+  prove every book in 0..books.size() {
+    every key: SortKey {
+      total_in(quotes.contents(), book, key)
+        == total_in((old quotes).contents(), book, key)
+          + share_of(placed, book, key)
+          - share_of(replaced, book, key)
+    }
+  }
+
+  if replaced is some(earlier) { books.subtract(earlier) }
 }
 
 inline fn withdraw(edit books: Books, edit quotes: Quotes, id: u64) {
