@@ -124,6 +124,16 @@ test "a source that's reset can start its numbers again, with a resend" {
   expect desk.pairs(:bid) == [(92, 5)]
 }
 
+test "after a disconnect, a repeated or late resend doesn't bring back a withdrawn quote" {
+  var desk = Desk(1, 1)
+  expect desk.send(0, 1, :resend([bid(1, 90, 5)])) == :applied
+  (old_number, outcome) = each((u64(1), Outcome.applied), (u64(2), Outcome.excluded(:gap)))
+  expect desk.send(0, old_number + 1, :withdrawal(1)) == outcome
+  desk.reset_source(0)
+  expect desk.send(0, old_number, :resend([bid(1, 90, 5)])) == :stale
+  expect desk.is_excluded(0) and desk.pairs(:bid) == []
+}
+
 test "changes are added after what the caller's list already has" {
   var desk = Desk(1, 1), changes = List<Change>()
   expect desk.send(0, 1, :quote(bid(1, 90, 5))) == :applied
