@@ -33,6 +33,8 @@ pub type Desk { books: Books, sources: List<Source> }
   claim every pub method except [take_changes, take_changes_into] {
     @books.reported == old @books.reported
   }
+  // A message that has been seen stays stale, unless its source starts its numbers again.
+  claim every pub method except [reset_source] { keeps_numbers(old self, self) }
 
 pub fn Desk.new(routes: Size, sources: Size) -> Desk {
   claim result.route_count() == routes and result.source_count() == sources
@@ -177,6 +179,7 @@ pub simd fn Desk.receive_all(edit self, messages: [Message]) -> List<Outcome> {
     invariant outcomes.size == messages.size
       and outcomes[..at] == Desk.receive_each.after(at).outcomes
     invariant every later in at..outcomes.size { outcomes[later] == :applied }
+    invariant keeps_numbers(old self, self)
 
     if messages.get(at + lookahead) is some(later) { @prefetch(later) }
     outcome = @apply(message)
@@ -203,8 +206,19 @@ inline fn Desk.check_sources(self, messages: [Message]) {
   }
 }
 
-// Call this when a source disconnects, or starts its numbers again. Its quotes are left out until
-// it resends everything, and that message can have any number.
+// Call this when a source disconnects. Its quotes are left out until it resends everything.
+pub fn Desk.exclude_source(edit self, source: Int) {
+  require 0 <= source < @source_count()
+  claim @is_excluded(source)
+  claim @sources[source].sequence.highest == old @sources[source].sequence.highest
+  claim every id: u64 { @live_quote(source, id) is none }
+  claim differ_only_in(old self, self, source)
+
+  @reset_source(source)
+}
+
+// Call this when a source starts its numbers again. Its quotes are left out until it resends
+// everything, and that message can have any number.
 pub fn Desk.reset_source(edit self, source: Int) {
   require 0 <= source < @source_count()
   claim @is_excluded(source) and @sources[source].sequence.highest is none

@@ -129,7 +129,7 @@ test "after a disconnect, a repeated or late resend doesn't bring back a withdra
   expect desk.send(0, 1, :resend([bid(1, 90, 5)])) == :applied
   (old_number, outcome) = each((u64(1), Outcome.applied), (u64(2), Outcome.excluded(:gap)))
   expect desk.send(0, old_number + 1, :withdrawal(1)) == outcome
-  desk.reset_source(0)
+  desk.exclude_source(0)
   expect desk.send(0, old_number, :resend([bid(1, 90, 5)])) == :stale
   expect desk.is_excluded(0) and desk.pairs(:bid) == []
 }

@@ -22,6 +22,15 @@ spec fn differ_only_in(before: Desk, after: Desk, source: Int) -> Bool {
     }
 }
 
+// No source's highest message number has fallen or been forgotten.
+spec fn keeps_numbers(before: Desk, after: Desk) -> Bool {
+  after.sources.size == before.sources.size and every source in 0..after.sources.size {
+    if before.sources[source].sequence.highest is some(seen) {
+      after.sources[source].sequence.highest is some(highest) and highest >= seen
+    }
+  }
+}
+
 spec fn quote_in(quotes: Quotes, id: u64) -> Quote? {
   if quotes.contents().get(id) is some(placed) { quote_of(id, placed) } else { none }
 }

@@ -42,6 +42,8 @@ pub fn Model.receive(edit self, message: Message) -> Outcome {
   :applied
 }
 
+pub fn Model.exclude_source(edit self, source: Int) { _ = @exclude(source, :gap) }
+
 pub fn Model.reset_source(edit self, source: Int) {
   @received.retain(entry => entry.0 != source)
   _ = @exclude(source, :gap)

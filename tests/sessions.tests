@@ -73,13 +73,20 @@ fn Market.message(edit self, model: Model) -> Message {
   Message { source, number: u64(number), event }
 }
 
-// Gives the desk and the model the same message, or now and then restarts a source on both.
+// Gives the desk and the model the same message. Now and then a source restarts or disconnects.
 fn Market.step(edit self, edit desk: Desk, edit model: Model) {
   if @rng.below(100) == 0 {
     source = @rng.below(@numbers.size)
     @numbers[source] = 0
     desk.reset_source(source)
     model.reset_source(source)
+    return
+  }
+
+  if @rng.below(100) == 0 {
+    source = @rng.below(@numbers.size)
+    desk.exclude_source(source)
+    model.exclude_source(source)
     return
   }
 
@@ -99,6 +106,25 @@ test "after each message, every ladder is the top of a plain sort" (seed: u32) {
     for route in 0..market.routes {
       for side in Side.all { expect desk.ladder(route, side) == model.ladder(route, side) }
     }
+  }
+}
+
+test "no message has an effect twice, however often its source disconnects" (seed: u32) {
+  var market = Market(seed), sent = List<Message>()
+  var desk = Desk(market.routes, market.numbers.size), model = Model { routes: market.routes }
+  for _ in 0..100 {
+    message = market.message(model)
+    expect desk.receive(message) == model.receive(message)
+    sent.push(message)
+
+    repeat = sent[market.rng.below(sent.size)]
+    if market.rng.below(5) == 0 {
+      desk.exclude_source(repeat.source)
+      model.exclude_source(repeat.source)
+    }
+
+    _ = desk.take_changes()
+    expect desk.receive(repeat) == :stale and desk.take_changes() == []
   }
 }
 
