@@ -31,7 +31,8 @@ That prints `route 7, bid row 0: 340000 t at 2410`. demo/main.stet is a longer s
 | `take_changes()` | Returns the rows that differ since the last call. `take_changes_into` reuses your list. |
 | `ladder(route, side)` | Returns the visible rows, best first. |
 | `is_excluded(source)` | Says whether the source has to resend. |
-| `reset_source(source)` | For a disconnect or a restart. Excludes the source, and forgets its message numbers. |
+| `exclude_source(source)` | For a disconnect. Excludes the source, and goes on ignoring repeats of what it has sent. |
+| `reset_source(source)` | Only for a source that starts its numbers again. Excludes it, and forgets its message numbers. |
 
 Each source numbers its messages from 1. Prices are whole numbers within ±2,147,483,646, and a quote has up to 4,294,967,295 tonnes. A quote outside those limits, or for a route that the desk doesn't have, excludes its source as a gap would. So if you only follow some routes, pass the other quotes on as withdrawals of their ids, and leave them out of resends.
 
@@ -70,8 +71,8 @@ These hold for a desk of any size, after any series of calls. The claims are in 
 - **Ladders.** `ladder` returns the best prices of all live quotes, best first, each with the exact total of its tonnage. A quoted price is only left out if the ladder is full of better ones. So when a visible price goes, the next best takes its place.
 - **Live quotes.** A new desk has none. A message that's applied stores its quote, withdraws its id or replaces all its source's quotes, and changes no other quote. A quote for 0 tonnes is a withdrawal, and if a resend has an id twice, the later quote counts.
 - **Valid messages are applied.** `receive` applies a message exactly when its quotes are within the limits above, and it's either the next one from a source in good standing or a resend with a new number.
-- **Repeats.** A message is stale exactly when its number is no higher than the highest recorded for its source, and then it changes nothing. Any other message has its number recorded.
-- **Gaps.** A new message that isn't applied leaves its source excluded, as `reset_source` does. An excluded source has no quotes on any ladder or in reserve, and only a resend ends that. A message that's ignored while it waits changes no ladder.
+- **Repeats.** A message is stale exactly when its number is no higher than the highest recorded for its source, and then it changes nothing. Any other message has its number recorded, and only `reset_source` forgets it.
+- **Gaps.** A new message that isn't applied leaves its source excluded, as `exclude_source` and `reset_source` do. An excluded source has no quotes on any ladder or in reserve, and only a resend ends that. A message that's ignored while it waits changes no ladder.
 - **Changes.** `take_changes` lists exactly the rows that differ from what was last reported, each once and with what it shows now. So a screen that starts empty and applies them all matches the ladders. `take_changes_into` does the same, and keeps what the list already had. Neither changes a ladder or a quote.
 - **Batches.** `receive_all` returns the same outcomes as `receive` on each message in turn, and leaves the desk the same.
 

@@ -206,7 +206,8 @@ inline fn Desk.check_sources(self, messages: [Message]) {
   }
 }
 
-// Call this when a source disconnects. Its quotes are left out until it resends everything.
+// Call this when a source disconnects. Its quotes are left out until it resends everything, and
+// the messages that it has already sent are still stale if they come again.
 pub fn Desk.exclude_source(edit self, source: Int) {
   require 0 <= source < @source_count()
   claim @is_excluded(source)
@@ -214,7 +215,8 @@ pub fn Desk.exclude_source(edit self, source: Int) {
   claim every id: u64 { @live_quote(source, id) is none }
   claim differ_only_in(old self, self, source)
 
-  @reset_source(source)
+  @sources[source].sequence.exclude()
+  swap_quotes(edit @books, edit @sources[source].quotes, Quotes())
 }
 
 // Call this when a source starts its numbers again. Its quotes are left out until it resends
@@ -225,8 +227,8 @@ pub fn Desk.reset_source(edit self, source: Int) {
   claim every id: u64 { @live_quote(source, id) is none }
   claim differ_only_in(old self, self, source)
 
+  @exclude_source(source)
   @sources[source].sequence.reset()
-  swap_quotes(edit @books, edit @sources[source].quotes, Quotes())
 }
 
 // Returns the rows that differ from what they were at the last call. At first all rows are empty.
