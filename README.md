@@ -86,7 +86,7 @@ The proofs are about calls that return, so they don't rule out a panic. They tak
 - Which reason and which quote `:excluded` names, when a quote is out of range.
 - That changes come grouped by ladder, with the best row first.
 
-Random sessions are compared with a plain sort of all live quotes (tests/model.tests), on tiny desks and on one of 16,385 routes. test/full_size.stet plays two million messages over 500 routes, and over one very deep route. test/busy_desk.stet checks that a million messages of each feed above give the changes that they did before the package was tuned. Speed and memory are only measured by hand.
+Random sessions are compared with a plain sort of all live quotes (tests/model.tests), on tiny desks and on one of 16,385 routes. test/full_size.stet plays two million messages over 500 routes, and over one very deep route. test/busy_desk.stet checks that a million messages of each feed above give the changes that they did before the package was tuned. test/importer.sh runs the example above in a new program, and checks that it doesn't have to prove the package again. Speed and memory are only measured by hand.
 
 ## What's checked at run time
 Totals are 64-bit, and one that overflowed would panic and not wrap. Passing a source that the desk doesn't have panics, and so does asking for the ladder of an unknown route. `receive_all` checks all its messages' sources before it applies any.
