@@ -36,6 +36,8 @@ That prints `route 7, bid row 0: 340000 t at 2410`. demo/main.stet is a longer s
 
 Each source numbers its messages from 1. Prices are whole numbers within ±2,147,483,646, and a quote has up to 4,294,967,295 tonnes. A quote outside those limits, or for a route that the desk doesn't have, excludes its source as a gap would. So if you only follow some routes, pass the other quotes on as withdrawals of their ids, and leave them out of resends.
 
+The desk can't tell a restart from a repeat. Until you call `reset_source`, a restarted source's messages are `:stale` and its old quotes stay on the ladders. After that call, pass on nothing that it sent before the restart, since those messages would count as new. One message with too high a number also makes the later ones stale, resends included, and `reset_source` is the way out.
+
 ## How it works
 Each side of each route has one eight-row ladder, with the totals of all sources. A message edits it with vector shuffles that open or close a place. The deeper prices wait in a reserve, which has a cell for each of the hundred or so prices just behind the ladder, and keeps any others sorted. When a source resends, its own ladders are built, and a bitonic network merges each with that of the other sources.
 

@@ -220,7 +220,8 @@ pub fn Desk.exclude_source(edit self, source: Int) {
 }
 
 // Call this when a source starts its numbers again. Its quotes are left out until it resends
-// everything, and that message can have any number.
+// everything. Its next message can have any number, so pass on no more of those that it sent
+// before.
 pub fn Desk.reset_source(edit self, source: Int) {
   require 0 <= source < @source_count()
   claim @is_excluded(source) and @sources[source].sequence.highest is none

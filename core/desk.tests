@@ -124,6 +124,21 @@ test "a source that's reset can start its numbers again, with a resend" {
   expect desk.pairs(:bid) == [(92, 5)]
 }
 
+test "a number that's too high holds up a source's resends until it's reset" {
+  var desk = Desk(1, 1)
+  desk.reset_source(0)
+  expect desk.send(0, each(501, u64.max_value()), :heartbeat) == :awaiting_resend
+  expect desk.send(0, each(1, 501), :resend([bid(1, 90, 5)])) == :stale and desk.is_excluded(0)
+  desk.reset_source(0)
+  expect desk.send(0, 1, :resend([bid(1, 90, 5)])) == :applied and desk.pairs(:bid) == [(90, 5)]
+}
+
+test "a quote for 0 tonnes has to be in range too" {
+  var desk = Desk(1, 1)
+  bad = Quote { ..bid(1, 90, 0), route: 1 }
+  expect desk.send(0, 1, each(Event.quote(bad), :resend([bad]))) == :excluded(:unknown_route(bad))
+}
+
 test "after a disconnect, a repeated or late resend doesn't bring back a withdrawn quote" {
   var desk = Desk(1, 1)
   expect desk.send(0, 1, :resend([bid(1, 90, 5)])) == :applied

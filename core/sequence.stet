@@ -60,7 +60,7 @@ pub fn Sequence.exclude(edit self) {
   @is_excluded = true
 }
 
-// Excludes the source, and forgets its numbers, so that a resend with any number ends that.
+// Excludes the source, and forgets its numbers, so that its next message can have any.
 pub fn Sequence.reset(edit self) {
   claim @is_excluded and @highest is none
 
