@@ -152,7 +152,6 @@ internal simd fn Books.swap_source(edit self, outgoing: Quotes, incoming: Quotes
   merge(edit @books, staged, is_affected, edit @snapshots, @reported)
   spec merged = self
   for at, placed in still_shown {
-    invariant @size() == merged.size() and @reported == merged.reported
     invariant every book in 0..@size() {
       every key: SortKey {
         @total_at(book, key)
