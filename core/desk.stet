@@ -117,7 +117,10 @@ pub simd fn Desk.receive(edit self, message: Message) -> Outcome {
   spec source = message.source
   spec before = old @sources[source].sequence
   spec is_resend = message.event is :resend(_)
-  spec is_old = before.highest is some(highest) and message.number <= highest
+  spec is_first_with_latest =
+    is_resend and before.highest == message.number and before.last_resend != message.number
+  spec is_old =
+    before.highest is some(highest) and message.number <= highest and not is_first_with_latest
   spec is_next = message.number == (before.highest else 0) + 1
 
   // A repeated or late message changes nothing at all.

@@ -127,8 +127,9 @@ test "a source that's reset can start its numbers again, with a resend" {
 test "a number that's too high holds up a source's resends until it's reset" {
   var desk = Desk(1, 1)
   desk.reset_source(0)
-  expect desk.send(0, each(501, u64.max_value()), :heartbeat) == :awaiting_resend
-  expect desk.send(0, each(1, 501), :resend([bid(1, 90, 5)])) == :stale and desk.is_excluded(0)
+  (high, lower) = each((u64(501), u64(500)), (u64.max_value(), u64(501)))
+  expect desk.send(0, high, :heartbeat) == :awaiting_resend
+  expect desk.send(0, each(1, lower), :resend([bid(1, 90, 5)])) == :stale and desk.is_excluded(0)
   desk.reset_source(0)
   expect desk.send(0, 1, :resend([bid(1, 90, 5)])) == :applied and desk.pairs(:bid) == [(90, 5)]
 }
@@ -147,6 +148,104 @@ test "after a disconnect, a repeated or late resend doesn't bring back a withdra
   desk.exclude_source(0)
   expect desk.send(0, old_number, :resend([bid(1, 90, 5)])) == :stale
   expect desk.is_excluded(0) and desk.pairs(:bid) == []
+}
+
+const bid_a = bid(1, 2400, 70_000)
+const bid_b = bid(2, 2410, 50_000)
+const bid_c = bid(3, 2390, 30_000)
+
+test "a snapshot with the number that showed a gap brings its source back" {
+  var desk = Desk(1, 2)
+  expect desk.send(1, 1, :quote(bid_a)) == :applied
+  expect desk.send(0, 1, :quote(bid_a)) == :applied
+  expect desk.send(0, 3, :quote(bid_b)) == :excluded(:gap)
+  _ = desk.take_changes()
+
+  expect desk.send(0, 3, :resend([bid_a, bid_b])) == :applied and not desk.is_excluded(0)
+  expect desk.take_changes() == [
+    Change { route: 0, side: :bid, position: 0, row: Row { price: 2410, tonnes: 50_000 } },
+    Change { route: 0, side: :bid, position: 1, row: Row { price: 2400, tonnes: 140_000 } },
+  ]
+
+  expect desk.send(0, 4, :withdrawal(2)) == :applied and desk.pairs(:bid) == [(2400, 140_000)]
+}
+
+test "a snapshot has to include the messages that were ignored while it was awaited" {
+  var desk = Desk(1, 2)
+  expect desk.send(0, 1, :quote(bid_a)) == :applied
+  expect desk.send(0, 3, :quote(bid_b)) == :excluded(:gap)
+  expect desk.send(0, 4, :withdrawal(1)) == :awaiting_resend
+  expect desk.send(0, 3, :resend([bid_a, bid_b])) == :stale and desk.pairs(:bid) == []
+  expect desk.send(0, 4, :resend([bid_b])) == :applied and desk.pairs(:bid) == [(2410, 50_000)]
+}
+
+test "a source that disconnects straight after a resend needs a higher number" {
+  var desk = Desk(1, 2)
+  expect desk.send(0, 1, :quote(bid_a)) == :applied
+  desk.exclude_source(0)
+  expect desk.send(0, 1, :resend([bid_a])) == :applied
+  expect desk.send(0, 1, :resend([bid_b])) == :stale
+  expect desk.send(0, 1, :quote(bid_b)) == :stale
+
+  desk.exclude_source(0)
+  expect desk.send(0, 1, :resend([bid_a])) == :stale
+  expect desk.is_excluded(0) and desk.pairs(:bid) == []
+  expect desk.send(0, 2, :heartbeat) == :awaiting_resend
+  expect desk.send(0, 2, :resend([bid_a])) == :applied and desk.pairs(:bid) == [(2400, 70_000)]
+}
+
+test "a source in good standing may resend once with its latest number" {
+  var desk = Desk(1, 2)
+  expect desk.send(0, 1, :quote(bid_a)) == :applied
+  expect desk.send(0, 2, :quote(bid_b)) == :applied
+  _ = desk.take_changes()
+  expect desk.send(0, 2, :resend([bid_a, bid_b])) == :applied and desk.take_changes() == []
+  expect desk.send(0, 2, :resend([bid_a])) == :stale
+
+  expect desk.send(0, 3, :heartbeat) == :applied
+  expect desk.send(0, 3, :resend([bid_a])) == :applied
+  expect desk.take_changes() == [
+    Change { route: 0, side: :bid, position: 0, row: Row { price: 2400, tonnes: 70_000 } },
+    Change { route: 0, side: :bid, position: 1, row: none },
+  ]
+}
+
+test "a refused resend uses up its number, until a reset" {
+  var desk = Desk(1, 2)
+  bad = Quote { ..bid_b, route: 1 }
+  expect desk.send(0, 1, :quote(bid_a)) == :applied
+  expect desk.send(0, 1, :resend([bid_a, bad])) == :excluded(:unknown_route(bad))
+  expect desk.send(0, 1, :resend([bid_a])) == :stale and desk.pairs(:bid) == []
+
+  desk.reset_source(0)
+  expect desk.send(0, 1, :heartbeat) == :awaiting_resend
+  expect desk.send(0, 1, :resend([bid_a])) == :applied
+}
+
+test "a batch accepts one snapshot with the latest number" {
+  numbered: List<(u64, Event)> = [
+    (1, :quote(bid_a)),
+    (3, :quote(bid_b)),
+    (3, :resend([bid_a, bid_b])),
+    (3, :resend([bid_a, bid_b])),
+    (4, :quote(bid_c)),
+    (5, :withdrawal(2)),
+  ]
+
+  var desk = Desk(1, 2)
+  outcomes =
+    desk.receive_all(numbered.map(((number, event)) => Message { source: 0, number, event }))
+  expect outcomes == [:applied, :excluded(:gap), :applied, :stale, :applied, :applied]
+  expect desk.pairs(:bid) == [(2400, 70_000), (2390, 30_000)]
+}
+
+test "a snapshot may have the highest or the lowest number that there is" {
+  var desk = Desk(1, 2)
+  number: u64 = each(u64.max_value(), 0)
+  expect desk.send(0, number, :heartbeat) == :excluded(:gap)
+  expect desk.send(0, number, :resend([bid_a])) == :applied
+  expect desk.send(0, number, :resend([bid_a])) == :stale
+  expect desk.pairs(:bid) == [(2400, 70_000)]
 }
 
 test "changes are added after what the caller's list already has" {

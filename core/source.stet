@@ -35,6 +35,7 @@ fn Source.exclude(edit self, edit books: Books, reason: Reason) -> Outcome {
   claim result == :excluded(reason)
     and @sequence.is_excluded
     and @sequence.highest == old @sequence.highest
+    and @sequence.last_resend == old @sequence.last_resend
 
   @sequence.exclude()
   swap_quotes(edit books, edit @quotes, Quotes())

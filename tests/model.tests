@@ -9,6 +9,7 @@ pub data Model {
   routes: Int,
   live: List<Live> = [],
   received: List<(Int, u64)> = [],  // The source and number of each message so far.
+  resends: List<(Int, u64)> = [],   // The same for each resend, stale ones included.
   excluded: Set<Int> = Set(),
 }
 
@@ -26,7 +27,10 @@ pub fn Model.ladder(self, route: Int, side: Side) -> List<Row> {
 pub fn Model.receive(edit self, message: Message) -> Outcome {
   source = message.source
   earlier = @received.filter(entry => entry.0 == source).map(entry => entry.1)
-  if earlier.any(number => number >= message.number) { return :stale }
+  is_first_resend = message.event is :resend(_) and not @resends.has((source, message.number))
+  if is_first_resend { @resends.push((source, message.number)) }
+  if earlier.any(number => number > message.number) { return :stale }
+  if earlier.has(message.number) and not is_first_resend { return :stale }
   @received.push((source, message.number))
 
   if message.event is :resend(quotes) {
@@ -46,6 +50,7 @@ pub fn Model.exclude_source(edit self, source: Int) { _ = @exclude(source, :gap)
 
 pub fn Model.reset_source(edit self, source: Int) {
   @received.retain(entry => entry.0 != source)
+  @resends.retain(entry => entry.0 != source)
   _ = @exclude(source, :gap)
 }
 

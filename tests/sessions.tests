@@ -57,9 +57,6 @@ fn Market.quote(edit self) -> Quote {
 
 fn Market.message(edit self, model: Model) -> Message {
   source = @rng.below(@numbers.size)
-  number = max(0, @numbers[source] + @rarely(30, [-2, 0, 2, 5], 1))
-  @numbers[source] = max(@numbers[source], number)
-
   event: Event = if @rng.below(if model.excluded.has(source) { 3 } else { 60 }) == 0 {
     :resend(List.filled_by(@rng.below(@ids), _ => @quote()))
   } else {
@@ -70,6 +67,10 @@ fn Market.message(edit self, model: Model) -> Message {
     }
   }
 
+  // About half the resends are snapshots, which have their source's latest number.
+  usual_step = if event is :resend(_) { @rng.below(2) } else { 1 }
+  number = max(0, @numbers[source] + @rarely(30, [-2, 0, 2, 5], usual_step))
+  @numbers[source] = max(@numbers[source], number)
   Message { source, number: u64(number), event }
 }
 
