@@ -34,13 +34,16 @@ pub type Desk { books: Books, sources: List<Source> }
     @books.reported == old @books.reported
   }
   // A message that has been seen stays stale, unless its source starts its numbers again.
-  claim every pub method except [reset_source] { keeps_numbers(old self, self) }
+  claim every pub method except [reset_source] {
+    keeps_numbers(old self, self) and keeps_stale(old self, self)
+  }
 
 pub fn Desk.new(routes: Size, sources: Size) -> Desk {
   claim result.route_count() == routes and result.source_count() == sources
   claim result.sources.all(
     source => source.sequence.highest is none and not source.sequence.is_excluded
   )
+  claim result.sources.all(source => source.sequence.last_resend is none)
   claim every source in 0..sources {
     every id: u64 { result.live_quote(source, id) is none }
   }
@@ -117,15 +120,36 @@ pub simd fn Desk.receive(edit self, message: Message) -> Outcome {
   spec source = message.source
   spec before = old @sources[source].sequence
   spec is_resend = message.event is :resend(_)
-  spec is_first_with_latest =
-    is_resend and before.highest == message.number and before.last_resend != message.number
-  spec is_old =
-    before.highest is some(highest) and message.number <= highest and not is_first_with_latest
+  spec is_old = (old self).is_stale(message)
   spec is_next = message.number == (before.highest else 0) + 1
 
   // A repeated or late message changes nothing at all.
   claim (result == :stale) == is_old
   claim if is_old { identical(self, old self) }
+
+  // No message counts twice, and none can undo a later one.
+  claim @is_stale(message)
+  claim if before.highest is some(highest) and message.number < highest { result == :stale }
+
+  // Only a resend uses up a number for resends, and it does so even if it's refused.
+  claim @sources[source].sequence.last_resend
+    == if is_resend and not is_old { some(message.number) } else { before.last_resend }
+
+  // No other message shuts out the snapshot that ends with it, and a valid one restores its source.
+  claim if result != :stale and not is_resend {
+    every snapshot: Message {
+      if snapshot.source == source and snapshot.number == message.number {
+        @is_stale(snapshot) == (snapshot.event is not :resend(_))
+      }
+    }
+  }
+
+  claim if is_first_resend_of_latest(before, message)
+      and is_in_range(message.event, @route_count()) {
+    not @is_excluded(source) and every id: u64 {
+      @live_quote(source, id) == quote_after(message.event, id, none)
+    }
+  }
 
   // After a gap, nothing but a resend is applied.
   claim if not is_old and message.event is not :resend(_) and (before.is_excluded or not is_next) {
@@ -182,7 +206,7 @@ pub simd fn Desk.receive_all(edit self, messages: [Message]) -> List<Outcome> {
     invariant outcomes.size == messages.size
       and outcomes[..at] == Desk.receive_each.after(at).outcomes
     invariant every later in at..outcomes.size { outcomes[later] == :applied }
-    invariant keeps_numbers(old self, self)
+    invariant keeps_numbers(old self, self) and keeps_stale(old self, self)
 
     if messages.get(at + lookahead) is some(later) { @prefetch(later) }
     outcome = @apply(message)
@@ -215,6 +239,7 @@ pub fn Desk.exclude_source(edit self, source: Int) {
   require 0 <= source < @source_count()
   claim @is_excluded(source)
   claim @sources[source].sequence.highest == old @sources[source].sequence.highest
+  claim @sources[source].sequence.last_resend == old @sources[source].sequence.last_resend
   claim every id: u64 { @live_quote(source, id) is none }
   claim differ_only_in(old self, self, source)
 
@@ -227,6 +252,7 @@ pub fn Desk.exclude_source(edit self, source: Int) {
 pub fn Desk.reset_source(edit self, source: Int) {
   require 0 <= source < @source_count()
   claim @is_excluded(source) and @sources[source].sequence.highest is none
+  claim @sources[source].sequence.last_resend is none
   claim every id: u64 { @live_quote(source, id) is none }
   claim differ_only_in(old self, self, source)
 

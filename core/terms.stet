@@ -22,6 +22,28 @@ spec fn differ_only_in(before: Desk, after: Desk, source: Int) -> Bool {
     }
 }
 
+// The message's number is no higher than the highest seen from its source, and it isn't the first
+// resend with that highest number.
+spec fn Desk.is_stale(self, message: Message) -> Bool {
+  source = @sources.get(message.source) else return false
+  source.sequence.highest is some(highest)
+    and message.number <= highest
+    and not is_first_resend_of_latest(source.sequence, message)
+}
+
+spec fn is_first_resend_of_latest(sequence: Sequence, message: Message) -> Bool {
+  message.event is :resend(_)
+    and sequence.highest == message.number
+    and sequence.last_resend != message.number
+}
+
+// Every message that was stale still is.
+spec fn keeps_stale(before: Desk, after: Desk) -> Bool {
+  every message: Message {
+    if before.is_stale(message) { after.is_stale(message) }
+  }
+}
+
 // No source's highest message number has fallen or been forgotten.
 spec fn keeps_numbers(before: Desk, after: Desk) -> Bool {
   after.sources.size == before.sources.size and every source in 0..after.sources.size {
