@@ -38,6 +38,18 @@ Each source numbers its messages from 1. Prices are whole numbers within ±2,147
 
 The desk can't tell a restart from a repeat. Until you call `reset_source`, a restarted source's messages are `:stale` and its old quotes stay on the ladders. After that call, pass on nothing that it sent before the restart, since those messages would count as new. One message with too high a number also makes the later ones stale, resends included, and `reset_source` is the way out.
 
+## Recovering from a snapshot
+A snapshot bears the number of the last message that it includes. A resend counts if its number is above the highest seen from its source, or if it's the first resend with that highest number. So to recover while the feed runs on:
+
+1. Hold back that source's messages.
+2. Fetch the snapshot.
+3. Pass it on as a `:resend`, with its own number.
+4. Pass on what you held, in order. Messages that the snapshot includes are `:stale`, and the rest follow on from it.
+
+If the snapshot is older than a message that you've already passed on, it's `:stale`, so keep holding and fetch a newer one.
+
+A second resend with the same number is stale, whether the first was applied or refused. So a source that disconnects after a resend, with nothing sent since, needs a higher number to come back. So does one whose resend had a bad quote. A snapshot taken after its next message, even a heartbeat, will do.
+
 ## How it works
 Each side of each route has one eight-row ladder, with the totals of all sources. A message edits it with vector shuffles that open or close a place. The deeper prices wait in a reserve, which has a cell for each of the hundred or so prices just behind the ladder, and keeps any others sorted. When a source resends, its own ladders are built, and a bitonic network merges each with that of the other sources.
 
@@ -72,8 +84,9 @@ These hold for a desk of any size, after any series of calls. The claims are in 
 
 - **Ladders.** `ladder` returns the best prices of all live quotes, best first, each with the exact total of its tonnage. A quoted price is only left out if the ladder is full of better ones. So when a visible price goes, the next best takes its place.
 - **Live quotes.** A new desk has none. A message that's applied stores its quote, withdraws its id or replaces all its source's quotes, and changes no other quote. A quote for 0 tonnes is a withdrawal, and if a resend has an id twice, the later quote counts.
-- **Valid messages are applied.** `receive` applies a message exactly when its quotes are within the limits above, and it's either the next one from a source in good standing or a resend with a new number.
-- **Repeats.** A message is stale exactly when its number is no higher than the highest recorded for its source, and then it changes nothing. Any other message has its number recorded, and only `reset_source` forgets it.
+- **Valid messages are applied.** `receive` applies a message exactly when its quotes are within the limits above, and it's either the next one from a source in good standing or a resend that isn't stale.
+- **Repeats.** A message is stale exactly when its number is no higher than the highest recorded for its source, and it isn't the first resend with that highest number. A stale message changes nothing, and any other has its number recorded. Between calls of `reset_source`, a message that has come before stays stale, and so does any other resend with the same number as an earlier resend.
+- **Snapshots.** The first resend with its source's latest number, if its quotes are within the limits, leaves that source in good standing with exactly those quotes.
 - **Gaps.** A new message that isn't applied leaves its source excluded, as `exclude_source` and `reset_source` do. An excluded source has no quotes on any ladder or in reserve, and only a resend ends that. A message that's ignored while it waits changes no ladder.
 - **Changes.** `take_changes` lists exactly the rows that differ from what was last reported, each once and with what it shows now. So a screen that starts empty and applies them all matches the ladders. `take_changes_into` does the same, and keeps what the list already had. Neither changes a ladder or a quote.
 - **Batches.** `receive_all` returns the same outcomes as `receive` on each message in turn, and leaves the desk the same.

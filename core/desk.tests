@@ -248,6 +248,22 @@ test "a snapshot may have the highest or the lowest number that there is" {
   expect desk.pairs(:bid) == [(2400, 70_000)]
 }
 
+test "held messages follow on from a snapshot, wherever among them it was taken" {
+  var desk = Desk(1, 1)
+  expect desk.send(0, 3, :quote(bid_a)) == :excluded(:gap)
+
+  // These are messages 4 to 6, and the source's quotes after each of 3 to 6.
+  held: List<Event> = [:quote(bid_b), :withdrawal(1), :quote(bid_c)]
+  snapshots: List<List<Quote>> = [[bid_a], [bid_a, bid_b], [bid_b], [bid_b, bid_c]]
+  included = each(0..snapshots.size)
+  expect desk.send(0, u64(3 + included), :resend(snapshots[included])) == :applied
+  for at, event in held {
+    expect desk.send(0, u64(4 + at), event) == if at < included { :stale } else { :applied }
+  }
+
+  expect not desk.is_excluded(0) and desk.pairs(:bid) == [(2410, 50_000), (2390, 30_000)]
+}
+
 test "changes are added after what the caller's list already has" {
   var desk = Desk(1, 1), changes = List<Change>()
   expect desk.send(0, 1, :quote(bid(1, 90, 5))) == :applied
