@@ -10,14 +10,17 @@ None.
 4. Once a source has missed a message, none of its quotes is shown until it has resent everything.
 5. Between resets, a message that has come before, or whose number is below the highest seen from its source, is stale and changes nothing.
 6. A screen that applies the reported changes matches the ladders, and is never sent a row that it already has.
-7. The first resend with its source's latest number, if its quotes are in range, leaves that source in good standing with exactly those quotes.
+7. The first resend with its source's latest number, if its quotes are in range, leaves that source in good standing with exactly those quotes, apart from any that count as withdrawals.
+8. No quote counts on a ladder at or after its lapse time, and none lapses before it.
+9. A source in good standing has been silent for less than its limit, and none is excluded for silence sooner.
+10. With no other calls between, advancing in one jump or in many steps gives the same reports in the same order, and the same ladders and exclusions.
 
 ## Other rules
 - A ladder has eight rows.
 - Changes go by position, as on a screen. So a new best price changes every row that it pushes down.
 - New and changed quotes are the same event. A change may move a quote to another side or route.
-- A quote for 0 tonnes withdraws the quote with its id.
-- A quote that's out of range excludes its source, even one for 0 tonnes.
+- A quote for 0 tonnes withdraws the quote with its id. So does one that arrives at or after its lapse time, in a resend too.
+- A quote that's out of range excludes its source, even one for 0 tonnes or one that arrives too late. The reason names the quote as it was sent, without its lapse time.
 - Withdrawing an unknown id does nothing, and doesn't exclude the source.
 - A resend is one numbered message with all its source's live quotes. It's new if its number is above the highest seen from that source, or if it's the first resend with that highest number. The next message expected is its number plus one.
 - A second resend with the same number is stale, whatever it holds, and whether the first was applied or refused. A disconnect doesn't alter that. Only a reset forgets it, along with the numbers.
@@ -31,4 +34,15 @@ None.
 - There's no limit on how far a number may jump. A reset is the way out of a corrupt one.
 - Bids and offers are never matched, so a route's best bid may be above its best offer.
 - Changes come grouped by ladder, with the best row first.
+- The desk's time starts at 0, and only the caller moves it. Advancing to the same or an earlier time does nothing.
+- A lapse is like a withdrawal, whether the quote is visible or in reserve. It uses no message number and excludes nobody.
+- A quote that replaces another has only its own lapse time: earlier, later or none.
+- A source has no silence limit at first. A limit outlasts exclusions and resets, and one below 1 panics.
+- Silence counts from the source's latest message that wasn't stale, or from the latest setting of its limit if that's later, even a setting to the same value.
+- A source that reaches its limit is excluded as for a disconnect. One that's already excluded doesn't fall silent, and a limit that would run out past the largest time never does.
+- An advance reports in order of when things fell due. At the same time, lapses come first, by source and then id, and then silences, by source.
+- Only a quote that lapsed is reported. One that arrived too late isn't, nor is one whose source fell silent before its lapse time.
+- The next thing is due at exactly the earliest time to which advancing would report something.
+- Advancing and asking what's due don't take time in proportion to the quotes that stay live. Memory follows the number of live quotes, and not how often they're extended.
+- A program that was written before there were times builds unchanged and gets the same answers, in at most a tenth more time and memory. So the types that it uses get no new field or case, which would break its patterns.
 - Tests are enough for panics and hangs.
