@@ -1,14 +1,14 @@
 // Keeps the best bids and offers for each shipping route, from the quotes of several sources.
 //
 // Give each message to `Desk.receive`. Then `Desk.take_changes` returns the rows to redraw, and
-// `Desk.ladder` returns all of a route's best prices.
+// `Desk.ladder` returns all of a route's best prices. `Desk.advance_to` moves the desk's time on.
 
 pub module
 
 import ./core/desk
 import ./core/ladder as rows
 
-// The ladders of all routes. Its methods and their claims are in core/desk.stet.
+// The ladders of all routes. Its methods and their claims are in core/desk.stet and its parts.
 pub type Desk = desk.Desk
 
 // The number of rows in a ladder.
@@ -56,3 +56,9 @@ pub data Row { price: Int, tonnes: Int }
 
 // What one row of a ladder now shows. Position 0 has the best price, and none is an empty row.
 pub data Change { route: Int, side: Side, position: Int, row: Row? }
+
+// Something that fell due at `time`, as the desk's time advanced.
+pub data Expiry { time: Int, source: Int, cause: Cause }
+
+pub type Cause =
+  | silence  // The source reached its silence limit, and was excluded. Ask it to resend everything.

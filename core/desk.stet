@@ -4,12 +4,12 @@
 // `internal`. If one were `pub`, every program that imports the package would have to prove it all
 // again.
 
-part source, terms, proofs/desk
+part expiry, source, terms, proofs/desk
 
 import masks
 import cpu/simd512
 import ../ladders {
-  Change, Event, Message, Outcome, Quote, Reason, Row, Side, depth, max_price, max_tonnes,
+  Change, Event, Expiry, Message, Outcome, Quote, Reason, Row, Side, depth, max_price, max_tonnes,
 }
 import ./books { Books }
 import ./contents { Contents, all_have_tonnage, has_nothing, share_of, total_in }
@@ -22,7 +22,7 @@ import ./slots { Placement }
 const lookahead = 2
 
 // The ladders of all routes. Each route has two books, one for each side.
-pub type Desk { books: Books, sources: List<Source> }
+pub type Desk { books: Books, sources: List<Source>, time: Int = 0 }
   // The books hold exactly the sources' live quotes.
   claim every book in 0..@books.size() {
     every key: SortKey { @books.total_at(book, key) == total_of(@sources, book, key) }
@@ -350,7 +350,7 @@ inline fn Desk.prefetch(self, message: Message) {
 inline fn Desk.apply(edit self, message: Message) -> Outcome {
   proof if 0 <= message.source < @sources.size { books_include_source(self, message.source) }
 
-  @sources[message.source].apply(edit @books, message)
+  @sources[message.source].apply(edit @books, message, @time)
 }
 
 fn row_at(ladder: Ladder, at: rows.Lane, side: Side) -> Row? {

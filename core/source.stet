@@ -2,7 +2,12 @@
 
 part of desk
 
-type Source { sequence: Sequence, quotes: Quotes }
+type Source {
+  sequence: Sequence,
+  quotes: Quotes,
+  silence_limit: Int? = none,
+  silent_since: Int = 0,  // The time of its latest new message, or of the setting of its limit.
+}
 
 // An excluded source has no quotes, and no quote is for 0 tonnes.
 spec fn Source.is_valid(self) -> Bool {
@@ -10,12 +15,14 @@ spec fn Source.is_valid(self) -> Bool {
     and (not @sequence.is_excluded or has_nothing(@quotes.contents()))
 }
 
-inline fn Source.apply(edit self, edit books: Books, message: Message) -> Outcome {
+inline fn Source.apply(edit self, edit books: Books, message: Message, now: Int) -> Outcome {
   proved require @is_valid() and books.includes(@quotes)
   claim @is_valid() and keeps_others(old books, old @quotes, books, @quotes)
   claim if result is :stale | :awaiting_resend { identical(books, old books) }
 
-  match @sequence.admit(message.number, message.event is :resend(_)) {
+  verdict = @sequence.admit(message.number, message.event is :resend(_))
+  if verdict != :stale { @silent_since = now }
+  match verdict {
     :apply => {}
     :stale => return :stale
     :still_excluded => return :awaiting_resend

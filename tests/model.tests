@@ -1,9 +1,11 @@
 // A plain version of the package, written from the spec. It keeps one list of live quotes, and
 // sorts it whenever a ladder is wanted.
 
-import ladders { Message, Outcome, Quote, Reason, Row, Side }
+import ladders { Expiry, Message, Outcome, Quote, Reason, Row, Side }
 
 data Live { source: Int, quote: Quote }
+
+data Limit { length: Int, set_at: Int }
 
 pub data Model {
   routes: Int,
@@ -11,6 +13,9 @@ pub data Model {
   received: List<(Int, u64)> = [],  // The source and number of each message so far.
   resends: List<(Int, u64)> = [],   // The same for each resend, stale ones included.
   excluded: Set<Int> = Set(),
+  now: Int = 0,
+  limits: Map<Int, Limit> = Map(),
+  heard_at: Map<Int, Int> = Map(),  // The time of each source's latest message that wasn't stale.
 }
 
 pub fn Model.ladder(self, route: Int, side: Side) -> List<Row> {
@@ -32,6 +37,7 @@ pub fn Model.receive(edit self, message: Message) -> Outcome {
   if earlier.any(number => number > message.number) { return :stale }
   if earlier.has(message.number) and not is_first_resend { return :stale }
   @received.push((source, message.number))
+  @heard_at[source] = @now
 
   if message.event is :resend(quotes) {
     @excluded.retain(other => other != source)
@@ -52,6 +58,34 @@ pub fn Model.reset_source(edit self, source: Int) {
   @received.retain(entry => entry.0 != source)
   @resends.retain(entry => entry.0 != source)
   _ = @exclude(source, :gap)
+}
+
+pub fn Model.set_silence_limit(edit self, source: Int, limit: Int?) {
+  @limits.swap_remove(source)
+  if limit is some(length) { @limits[source] = Limit { length, set_at: @now } }
+}
+
+pub fn Model.next_due(self) -> Int? { @future().first()?.time }
+
+pub fn Model.advance_to(edit self, time: Int) -> List<Expiry> {
+  if time <= @now { return [] }
+  expiries = @future().filter(expiry => expiry.time <= time)
+  for expiry in expiries { @exclude_source(expiry.source) }
+  @now = time
+  expiries
+}
+
+// All that would be reported if the time ran to its end, in order.
+fn Model.future(self) -> List<Expiry> {
+  silences = @limits.keys().sorted().filter_map(source => @silence_of(source))
+  silences.sorted_by(expiry => expiry.time)
+}
+
+fn Model.silence_of(self, source: Int) -> Expiry? {
+  if @excluded.has(source) { return none }
+  limit = try @limits.get(source)
+  start = max(limit.set_at, @heard_at.get(source) else limit.set_at)
+  Expiry { time: try start.checked_add(limit.length), source, cause: :silence }
 }
 
 fn Model.put_all(edit self, source: Int, quotes: [Quote]) -> Outcome {

@@ -1,6 +1,8 @@
 // Plays random trading sessions on a desk and on the plain model, and compares them.
 
-import ladders { Change, Desk, Event, Message, Outcome, Quote, Row, Side, max_price, max_tonnes }
+import ladders {
+  Change, Desk, Event, Expiry, Message, Outcome, Quote, Row, Side, max_price, max_tonnes,
+}
 import random
 import ./model { Model }
 
@@ -137,11 +139,13 @@ fn are_grouped(changes: [Change]) -> Bool {
     and groups.all(group => group.map(change => change.position).is_sorted())
 }
 
-fn Market.play_to_screen(edit self) {
+fn Market.play_to_screen(edit self, has_time: Bool = false) {
   var screen = Map<(Int, Side, Int), Row>()
   var desk = Desk(@routes, @numbers.size), model = Model { routes: @routes }
   for _ in 0..80 {
-    for _ in 0..@rarely(4, [0, 3, 20], 1) { @step(edit desk, edit model) }
+    for _ in 0..@rarely(4, [0, 3, 20], 1) {
+      if has_time { @step_in_time(edit desk, edit model) } else { @step(edit desk, edit model) }
+    }
 
     changes = desk.take_changes()
     expect are_grouped(changes)
@@ -205,5 +209,58 @@ test "a batch reports the changes that its messages would one at a time" (seed: 
 
     _ = batched.receive_all(batch)
     expect batched.take_changes() == single.take_changes()
+  }
+}
+
+// Returns a time that's usually a little after `now`. Many are multiples of 5, so that they tie.
+fn Market.time_near(edit self, now: Int, reach: Int) -> Int {
+  time = now - 2 + @rng.below(reach)
+  if @rng.below(2) == 0 { time } else { time - time % 5 }
+}
+
+// Does as `step` does, but may advance the time or set a silence limit instead.
+fn Market.step_in_time(edit self, edit desk: Desk, edit model: Model) {
+  match @rng.below(30) {
+    0 => {
+      source = @rng.below(@numbers.size)
+      length = @rarely(5, [1, 20, Int.max_value()], 1 + @rng.below(40))
+      limit = if @rng.below(4) == 0 { none } else { some(length) }
+      desk.set_silence_limit(source, limit)
+      model.set_silence_limit(source, limit)
+    }
+    1..=4 => {
+      time = @time_near(model.now, @rarely(10, [60], 10))
+      expect desk.advance_to(time) == model.advance_to(time)
+    }
+    else => @step(edit desk, edit model)
+  }
+
+  expect desk.now() == model.now and desk.next_due() == model.next_due()
+  for source in 0..@numbers.size {
+    expect desk.is_excluded(source) == model.excluded.has(source)
+  }
+}
+
+test "as time passes, the reports, the exclusions and the screen are the model's" (seed: u32) {
+  var market = Market(seed)
+  market.play_to_screen(has_time: true)
+}
+
+test "one jump in time does the same as many steps" (seed: u32) {
+  var market = Market(seed)
+  var jumped = Desk(market.routes, market.numbers.size), model = Model { routes: market.routes }
+  for _ in 0..100 { market.step_in_time(edit jumped, edit model) }
+
+  _ = jumped.take_changes()
+  end = jumped.now() + market.rng.below(100)
+  var stepped = copy jumped, expiries = List<Expiry>()
+  while stepped.now() < end {
+    expiries.append(stepped.advance_to(min(end, market.time_near(stepped.now(), 10))))
+  }
+
+  expect jumped.advance_to(end) == expiries and jumped.next_due() == stepped.next_due()
+  expect jumped.take_changes() == stepped.take_changes()
+  for source in 0..market.numbers.size {
+    expect jumped.is_excluded(source) == stepped.is_excluded(source)
   }
 }
