@@ -1,0 +1,42 @@
+// When one source's quotes lapse, by id and in order of time.
+
+import sorted { SortedMap }
+
+pub data Lapse { time: Int, id: u64 }
+
+// It takes just one word while no quote has a lapse time.
+pub type Lapses { index: Box<Index>? = none }
+
+type Index { by_id: Map<u64, Int>, by_time: SortedMap<(Int, u64), ()> }
+
+pub fn Lapses.new() -> Lapses { Lapses {} }
+
+pub inline fn Lapses.is_empty(self) -> Bool { @index is none }
+
+// Returns the earliest lapse, and the one with the lowest id if they tie.
+pub inline fn Lapses.first(self) -> Lapse? {
+  (time, id) = (try (try @index).by_time.first()).key
+  Lapse { time, id }
+}
+
+// Gives the id this lapse time, in place of any that it had.
+pub fn Lapses.put(edit self, id: u64, time: Int) {
+  var index = @index.take() else Box.of(Index { by_id: Map(), by_time: SortedMap.new() })
+  index.put(id, time)
+  @index = index
+}
+
+pub fn Lapses.remove(edit self, id: u64) {
+  edit index = @index else return
+  index.remove(id)
+  if index.by_id.is_empty() { @index = none }
+}
+
+fn Index.put(edit self, id: u64, time: Int) {
+  if @by_id.put(id, time) is some(replaced) { _ = @by_time.remove((replaced, id)) }
+  _ = @by_time.put((time, id), ())
+}
+
+fn Index.remove(edit self, id: u64) {
+  if @by_id.swap_remove(id) is some(time) { _ = @by_time.remove((time, id)) }
+}
