@@ -1,7 +1,8 @@
 // Keeps the best bids and offers for each shipping route, from the quotes of several sources.
 //
 // Give each message to `Desk.receive`. Then `Desk.take_changes` returns the rows to redraw, and
-// `Desk.ladder` returns all of a route's best prices. `Desk.advance_to` moves the desk's time on.
+// `Desk.ladder` returns all of a route's best prices. If quotes have lapse times, use
+// `Desk.receive_timed`, and move the desk's time on with `Desk.advance_to`.
 
 pub module
 
@@ -40,6 +41,18 @@ pub type Event =
 // Sources are numbered from 0, and each of them numbers its messages from 1.
 pub data Message { source: Int, number: u64, event: Event }
 
+// A quote that lapses when the desk's time reaches `until`. With none, it never does.
+//
+// This and the next two are types of their own, since a new field in Quote or case in Event would
+// break callers' patterns, and make all their messages larger.
+pub data TimedQuote { quote: Quote, until: Int? = none }
+
+// Each case means what it does in an Event.
+pub type TimedEvent = quote(TimedQuote) | withdrawal(u64) | resend(List<TimedQuote>) | heartbeat
+
+// A source's timed and plain messages share one run of numbers.
+pub data TimedMessage { source: Int, number: u64, event: TimedEvent }
+
 // What became of a message.
 pub type Outcome =
   | applied
@@ -61,4 +74,5 @@ pub data Change { route: Int, side: Side, position: Int, row: Row? }
 pub data Expiry { time: Int, source: Int, cause: Cause }
 
 pub type Cause =
-  | silence  // The source reached its silence limit, and was excluded. Ask it to resend everything.
+  | lapse(Quote)  // The quote reached its lapse time, and went as if withdrawn.
+  | silence       // The source reached its silence limit, and was excluded. Ask it to resend.

@@ -4,16 +4,18 @@
 // `internal`. If one were `pub`, every program that imports the package would have to prove it all
 // again.
 
-part expiry, source, terms, proofs/desk
+part expiry, source, terms, timed, proofs/desk
 
 import masks
 import cpu/simd512
 import ../ladders {
-  Change, Event, Expiry, Message, Outcome, Quote, Reason, Row, Side, depth, max_price, max_tonnes,
+  Change, Event, Expiry, Message, Outcome, Quote, Reason, Row, Side, TimedEvent, TimedMessage,
+  TimedQuote, depth, max_price, max_tonnes,
 }
 import ./books { Books }
 import ./contents { Contents, all_have_tonnage, has_nothing, share_of, total_in }
 import ./ladder as rows { Ladder, SortKey }
+import ./lapses { Lapses }
 import ./quotes { Quotes }
 import ./sequence { Sequence }
 import ./slots { Placement }
@@ -244,6 +246,7 @@ pub fn Desk.exclude_source(edit self, source: Int) {
   claim differ_only_in(old self, self, source)
 
   @sources[source].sequence.exclude()
+  @sources[source].lapses = Lapses()
   swap_quotes(edit @books, edit @sources[source].quotes, Quotes())
 }
 

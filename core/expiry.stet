@@ -27,31 +27,54 @@ pub fn Desk.advance_to(edit self, time: Int) -> List<Expiry> {
   expiries
 }
 
-// When a source next has something due.
-data Due { time: Int, source: Int }
+// When a source's next quote lapses, or when it falls silent.
+data Due { time: Int, source: Int, is_silence: Bool }
 
 // A desk has only a few sources, so it asks each of them, and no message has to keep them in order.
 fn Desk.first_due(self) -> Due? {
   var first: Due? = none
   for index, source in @sources {
-    if source.silence_time() is some(time) { first = earlier(first, Due { time, source: index }) }
+    if source.lapses.first() is some(lapse) {
+      first = first_of(first, Due { time: lapse.time, source: index, is_silence: false })
+    }
+
+    if source.silence_time() is some(time) {
+      first = first_of(first, Due { time, source: index, is_silence: true })
+    }
   }
 
   first
 }
 
-// In a tie, the one that was found first stays.
-inline fn earlier(found: Due?, other: Due) -> Due {
-  if found is some(due) and due.time <= other.time { due } else { other }
+// At the same time, a lapse comes before a silence, and otherwise what was found first stays.
+inline fn first_of(found: Due?, other: Due) -> Due {
+  due = found else return other
+  if (other.time, other.is_silence) < (due.time, due.is_silence) { other } else { due }
 }
 
 fn Desk.expire(edit self, due: Due) -> Expiry {
-  @exclude_source(due.source)
-  Expiry { time: due.time, source: due.source, cause: :silence }
+  Due { time, source, is_silence } = due
+  if is_silence {
+    @exclude_source(source)
+    Expiry { time, source, cause: :silence }
+  } else {
+    Expiry { time, source, cause: :lapse(@sources[source].lapse_first(edit @books)) }
+  }
 }
 
-// When the source will fall silent if it sends nothing. That's never, if it's past the largest
-// time.
+// Withdraws the quote that's first to lapse, and returns it.
+fn Source.lapse_first(edit self, edit books: Books) -> Quote {
+  lapse = @lapses.first() else panic("a lapse is due")
+  @lapses.remove(lapse.id)
+  placed = @quotes.remove(lapse.id) else panic("only a live quote has a lapse time")
+  books.subtract(placed)
+
+  side = Side.all[placed.book % 2]
+  price = Int(placed.key) * sign_of(side)
+  Quote { id: lapse.id, route: placed.book / 2, side, price, tonnes: placed.tonnes }
+}
+
+// When the source will fall silent if it sends nothing, unless that's past the largest time.
 inline fn Source.silence_time(self) -> Int? {
   if @sequence.is_excluded { none } else { @silent_since.checked_add(try @silence_limit) }
 }

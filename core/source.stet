@@ -5,6 +5,7 @@ part of desk
 type Source {
   sequence: Sequence,
   quotes: Quotes,
+  lapses: Lapses = Lapses(),
   silence_limit: Int? = none,
   silent_since: Int = 0,  // The time of its latest new message, or of the setting of its limit.
 }
@@ -33,7 +34,18 @@ inline fn Source.apply(edit self, edit books: Books, message: Message, now: Int)
     return @exclude(edit books, reason)
   }
 
+  if not @lapses.is_empty() { forget_lapses(edit @lapses, message.event) }
   :applied
+}
+
+// A quote that's replaced or withdrawn takes its lapse time with it.
+fn forget_lapses(edit lapses: Lapses, event: Event) {
+  match event {
+    :quote(quote) => lapses.remove(quote.id)
+    :withdrawal(id) => lapses.remove(id)
+    :resend(_) => lapses = Lapses()
+    :heartbeat => {}
+  }
 }
 
 fn Source.exclude(edit self, edit books: Books, reason: Reason) -> Outcome {
@@ -45,6 +57,7 @@ fn Source.exclude(edit self, edit books: Books, reason: Reason) -> Outcome {
     and @sequence.last_resend == old @sequence.last_resend
 
   @sequence.exclude()
+  @lapses = Lapses()
   swap_quotes(edit books, edit @quotes, Quotes())
   :excluded(reason)
 }
