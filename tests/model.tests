@@ -3,7 +3,7 @@
 
 import ladders { Expiry, Message, Outcome, Quote, Reason, Row, Side }
 
-data Live { source: Int, quote: Quote }
+data Live { source: Int, quote: Quote, until: Int? }
 
 data Limit { length: Int, set_at: Int }
 
@@ -29,7 +29,8 @@ pub fn Model.ladder(self, route: Int, side: Side) -> List<Row> {
   })
 }
 
-pub fn Model.receive(edit self, message: Message) -> Outcome {
+// `untils` has the lapse time of each of the message's quotes. It's empty for a plain message.
+pub fn Model.receive(edit self, message: Message, untils: [Int?] = []) -> Outcome {
   source = message.source
   earlier = @received.filter(entry => entry.0 == source).map(entry => entry.1)
   is_first_resend = message.event is :resend(_) and not @resends.has((source, message.number))
@@ -42,12 +43,12 @@ pub fn Model.receive(edit self, message: Message) -> Outcome {
   if message.event is :resend(quotes) {
     @excluded.retain(other => other != source)
     @live.retain(entry => entry.source != source)
-    return @put_all(source, quotes)
+    return @put_all(source, quotes, untils)
   }
 
   if @excluded.has(source) { return :awaiting_resend }
   if message.number != (earlier.max() else 0) + 1 { return @exclude(source, :gap) }
-  if message.event is :quote(quote) { return @put_all(source, [quote]) }
+  if message.event is :quote(quote) { return @put_all(source, [quote], untils) }
   if message.event is :withdrawal(id) { @remove(source, id) }
   :applied
 }
@@ -70,15 +71,31 @@ pub fn Model.next_due(self) -> Int? { @future().first()?.time }
 pub fn Model.advance_to(edit self, time: Int) -> List<Expiry> {
   if time <= @now { return [] }
   expiries = @future().filter(expiry => expiry.time <= time)
-  for expiry in expiries { @exclude_source(expiry.source) }
+  for expiry in expiries {
+    match expiry.cause {
+      :lapse(quote) => @remove(expiry.source, quote.id)
+      :silence => @exclude_source(expiry.source)
+    }
+  }
+
   @now = time
   expiries
 }
 
 // All that would be reported if the time ran to its end, in order.
 fn Model.future(self) -> List<Expiry> {
+  lapses =
+    @live.sorted_by(entry => (entry.source, entry.quote.id)).filter_map(entry => @lapse_of(entry))
   silences = @limits.keys().sorted().filter_map(source => @silence_of(source))
-  silences.sorted_by(expiry => expiry.time)
+
+  // The sort is stable, so it keeps that order among those with the same time.
+  (lapses + silences).sorted_by(expiry => expiry.time)
+}
+
+fn Model.lapse_of(self, entry: Live) -> Expiry? {
+  time = try entry.until
+  if @silence_of(entry.source) is some(silence) and silence.time < time { return none }
+  Expiry { time, source: entry.source, cause: :lapse(entry.quote) }
 }
 
 fn Model.silence_of(self, source: Int) -> Expiry? {
@@ -88,13 +105,15 @@ fn Model.silence_of(self, source: Int) -> Expiry? {
   Expiry { time: try start.checked_add(limit.length), source, cause: :silence }
 }
 
-fn Model.put_all(edit self, source: Int, quotes: [Quote]) -> Outcome {
-  for quote in quotes {
+fn Model.put_all(edit self, source: Int, quotes: [Quote], untils: [Int?]) -> Outcome {
+  for at, quote in quotes {
     if quote.route < 0 or quote.route >= @routes { return @exclude(source, :unknown_route(quote)) }
     if quote.price.abs() > (1 << 31) - 2 { return @exclude(source, :bad_price(quote)) }
     if quote.tonnes < 0 or quote.tonnes >= 1 << 32 { return @exclude(source, :bad_tonnes(quote)) }
     @remove(source, quote.id)
-    if quote.tonnes > 0 { @live.push(Live { source, quote }) }
+    until = if untils.is_empty() { none } else { untils[at] }
+    if until is some(time) and @now >= time { continue }
+    if quote.tonnes > 0 { @live.push(Live { source, quote, until }) }
   }
 
   :applied

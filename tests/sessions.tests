@@ -1,7 +1,8 @@
 // Plays random trading sessions on a desk and on the plain model, and compares them.
 
 import ladders {
-  Change, Desk, Event, Expiry, Message, Outcome, Quote, Row, Side, max_price, max_tonnes,
+  Change, Desk, Event, Expiry, Message, Outcome, Quote, Row, Side, TimedEvent, TimedMessage,
+  TimedQuote, max_price, max_tonnes,
 }
 import random
 import ./model { Model }
@@ -218,7 +219,31 @@ fn Market.time_near(edit self, now: Int, reach: Int) -> Int {
   if @rng.below(2) == 0 { time } else { time - time % 5 }
 }
 
-// Does as `step` does, but may advance the time or set a silence limit instead.
+fn Market.timed_quote(edit self, quote: Quote, now: Int) -> TimedQuote {
+  if @rng.below(4) == 0 { return TimedQuote { quote } }
+  TimedQuote { quote, until: @rarely(20, [Int.min_value(), Int.max_value()], @time_near(now, 30)) }
+}
+
+// Returns a timed message, and what the model made of it.
+fn Market.timed_message(edit self, edit model: Model) -> (TimedMessage, Outcome) {
+  plain = @message(model)
+  event: TimedEvent = match plain.event {
+    :quote(quote) => :quote(@timed_quote(quote, model.now))
+    :withdrawal(id) => :withdrawal(id)
+    :resend(quotes) => :resend(quotes.map(quote => @timed_quote(quote, model.now)))
+    :heartbeat => :heartbeat
+  }
+
+  untils: List<Int?> = match event {
+    :quote(timed) => [timed.until]
+    :resend(resent) => resent.map(timed => timed.until)
+    :withdrawal(_) | :heartbeat => []
+  }
+
+  (TimedMessage { source: plain.source, number: plain.number, event }, model.receive(plain, untils))
+}
+
+// Sets a silence limit, advances the time, sends timed messages or does as `step` does.
 fn Market.step_in_time(edit self, edit desk: Desk, edit model: Model) {
   match @rng.below(30) {
     0 => {
@@ -231,6 +256,14 @@ fn Market.step_in_time(edit self, edit desk: Desk, edit model: Model) {
     1..=4 => {
       time = @time_near(model.now, @rarely(10, [60], 10))
       expect desk.advance_to(time) == model.advance_to(time)
+    }
+    5 => {
+      batch = List.filled_by(@rng.below(10), _ => @timed_message(edit model))
+      expect desk.receive_all_timed(batch.map(pair => pair.0)) == batch.map(pair => pair.1)
+    }
+    6..=19 => {
+      (message, outcome) = @timed_message(edit model)
+      expect desk.receive_timed(message) == outcome
     }
     else => @step(edit desk, edit model)
   }
