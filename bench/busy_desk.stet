@@ -6,14 +6,14 @@
 import ladders { Change, Desk, Event, Message, Outcome, Quote, Row, Side, depth }
 import random
 
-const routes = 600
-const sources = 6
+pub const routes = 600
+pub const sources = 6
 
 // Every fifth route is busy, and those take four fifths of the traffic.
 const busy_every = 5
 
 // The feed is made a piece at a time, while the clock is stopped.
-const piece_size = 500_000
+pub const piece_size = 500_000
 
 pub type Variation =
   | usual
@@ -23,7 +23,7 @@ pub type Variation =
   | drifting       // Every route's price rises by a cent each 20,000 messages.
 
 // One source's side of the conversation.
-data Broker {
+pub data Broker {
   busy: List<Quote> = [],
   quiet: List<Quote> = [],
   number: u64 = 0,
@@ -31,9 +31,9 @@ data Broker {
   resend_at: Int? = 0,
 }
 
-data Feed { variation: Variation, rng: random.Rng, brokers: List<Broker>, sent: Int = 0 }
+pub data Feed { variation: Variation, rng: random.Rng, brokers: List<Broker>, sent: Int = 0 }
 
-fn Feed.new(variation: Variation) -> Feed {
+pub fn Feed.new(variation: Variation) -> Feed {
   var feed = Feed { variation, rng: random.new(1), brokers: List.filled(sources, Broker {}) }
   for source in 0..sources {
     for route in 0..routes {
@@ -115,7 +115,7 @@ fn Feed.resend(edit self, source: Int) -> Message {
 }
 
 // Replaces `piece` with the next messages. No source is left owing a resend at the end of it.
-fn Feed.fill(edit self, edit piece: List<Message>, count: Int) {
+pub fn Feed.fill(edit self, edit piece: List<Message>, count: Int) {
   piece.clear()
   while piece.size < count or @brokers.any(broker => broker.resend_at is not none) {
     @sent += 1
@@ -179,7 +179,7 @@ fn Caller.pass_in_batches(edit self, messages: [Message], edit rng: random.Rng) 
   }
 }
 
-fn check_ladders(desk: Desk, brokers: [Broker]) {
+pub fn check_ladders(desk: Desk, brokers: [Broker]) {
   var totals = List.filled(2 * routes, Map<Int, Int>())
   for quote in brokers.flat_map(broker => broker.busy + broker.quiet) {
     totals[2 * quote.route + Int(quote.side)].get_or_insert(quote.price, 0) += quote.tonnes
@@ -217,7 +217,7 @@ pub fn play(variation: Variation, message_count: Int) -> Text {
   "{caller.change_count} changes, {caller.rejected} messages not applied, digest {caller.digest}"
 }
 
-fn nanoseconds_each(total: Duration, count: Int) -> F64 {
+pub fn nanoseconds_each(total: Duration, count: Int) -> F64 {
   (total.float_seconds() * 1e10 / F64(count)).round() / 10.0
 }
 
