@@ -25,5 +25,13 @@ test "the demo redraws only what each message changed" {
     "  Santos-Rotterdam offer 1: 60,000 t at $31.50",
     "Anchor #3 withdraws its bid",
     "  Tubarao-Qingdao bid 1: empty",
+    "Anchor #4 bids until minute 30",
+    "  Tubarao-Qingdao bid 1: 170,000 t at $24.10",
+    "Minute 30 comes",
+    "  Anchor's quote 1 has lapsed",
+    "  Tubarao-Qingdao bid 1: empty",
+    "Minute 45 comes",
+    "  Beacon has fallen silent, so we ask for a resend",
+    "  Santos-Rotterdam offer 1: empty",
   ]
 }
