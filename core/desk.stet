@@ -31,6 +31,11 @@ pub type Desk { books: Books, sources: List<Source>, time: Int = 0 }
   }
   claim @sources.all(source => source.is_valid())
   claim @books.size() % 2 == 0
+  // No live quote has reached its lapse time, and no source in good standing its silence limit.
+  claim @sources.all(source => every id: u64 { not source.lapses_by(id, @time) })
+  claim @sources.all(source => not source.falls_silent_by(@time))
+  claim every pub method except [advance_to] { @time == old @time }
+  claim every pub method except [set_silence_limit] { keeps_limits(old self, self) }
   // Only taking the changes alters what a screen is taken to have.
   claim every pub method except [take_changes, take_changes_into] {
     @books.reported == old @books.reported
@@ -46,6 +51,7 @@ pub fn Desk.new(routes: Size, sources: Size) -> Desk {
     source => source.sequence.highest is none and not source.sequence.is_excluded
   )
   claim result.sources.all(source => source.sequence.last_resend is none)
+  claim result.now() == 0 and result.sources.all(source => source.silence_limit is none)
   claim every source in 0..sources {
     every id: u64 { result.live_quote(source, id) is none }
   }
@@ -187,6 +193,15 @@ pub simd fn Desk.receive(edit self, message: Message) -> Outcome {
     }
   }
 
+  // The quotes that it stores never lapse, and the others keep their times.
+  claim if result == :applied {
+    every id: u64 {
+      @lapse_time(source, id)
+        == if affects(message.event, id) { none } else { (old self).lapse_time(source, id) }
+    }
+  }
+
+  claim if not is_old { @sources[source].silent_since == @now() }
   claim differ_only_in(old self, self, source)
 
   simd512.enable()
@@ -203,10 +218,7 @@ pub simd fn Desk.receive_all(edit self, messages: [Message]) -> List<Outcome> {
   @check_sources(messages)
   var outcomes = List.filled(messages.size, Outcome.applied)
   for at, message in messages {
-    invariant identical(self, Desk.receive_each.after(at).self)
-      and @sources.size == old @sources.size
     invariant outcomes.size == messages.size
-      and outcomes[..at] == Desk.receive_each.after(at).outcomes
     invariant every later in at..outcomes.size { outcomes[later] == :applied }
     invariant keeps_numbers(old self, self) and keeps_stale(old self, self)
 
@@ -218,11 +230,12 @@ pub simd fn Desk.receive_all(edit self, messages: [Message]) -> List<Outcome> {
   outcomes
 }
 
-// The plain version of `receive_all`, which only its claim uses.
+// The plain version of `receive_all`, which only its claim uses. It starts from the same list, so
+// that the prover can line up the two loops.
 fn Desk.receive_each(edit self, messages: [Message]) -> List<Outcome> {
   @check_sources(messages)
-  var outcomes = List<Outcome>()
-  for message in messages { outcomes.push(@receive(message)) }
+  var outcomes = List.filled(messages.size, Outcome.applied)
+  for at, message in messages { outcomes[at] = @receive(message) }
   outcomes
 }
 
@@ -240,6 +253,7 @@ inline fn Desk.check_sources(self, messages: [Message]) {
 pub fn Desk.exclude_source(edit self, source: Int) {
   require 0 <= source < @source_count()
   claim @is_excluded(source)
+  claim @sources[source].silent_since == old @sources[source].silent_since
   claim @sources[source].sequence.highest == old @sources[source].sequence.highest
   claim @sources[source].sequence.last_resend == old @sources[source].sequence.last_resend
   claim every id: u64 { @live_quote(source, id) is none }

@@ -10,19 +10,71 @@ pub fn Desk.now(self) -> Int { @time }
 pub fn Desk.set_silence_limit(edit self, source: Int, limit: Int?) {
   require 0 <= source < @source_count()
   require if limit is some(length) { length >= 1 }
+  claim identical(@sources[source], Source {
+    ..old @sources[source],
+    silence_limit: limit,
+    silent_since: @now(),
+  })
+
+  claim differ_only_in(old self, self, source)
 
   @sources[source].silence_limit = limit
   @sources[source].silent_since = @time
 }
 
 // Returns the earliest time to which advancing would report something, if there is one.
-pub fn Desk.next_due(self) -> Int? { @first_due()?.time }
+pub fn Desk.next_due(self) -> Int? {
+  claim if result is some(time) {
+    any expiry: Expiry { @is_pending(expiry) and expiry.time == time }
+  }
+
+  claim every expiry: Expiry {
+    if @is_pending(expiry) { result is some(time) and @now() < time <= expiry.time }
+  }
+
+  due = try @first_due()
+  proof first_due_is_pending(self, due)
+  due.time
+}
 
 // Moves the desk's time on, and returns what fell due on the way, in order. It does nothing unless
 // `time` is later than the desk's.
 pub fn Desk.advance_to(edit self, time: Int) -> List<Expiry> {
+  claim @now() == max(old @time, time)
+  claim if time <= old @time { result.is_empty() and identical(self, old self) }
+
+  // It reports all that falls due by then, each once, and nothing else.
+  claim are_in_order(result)
+  claim every expiry: Expiry {
+    result.has(expiry) == ((old self).is_pending(expiry) and expiry.time <= time)
+  }
+
+  claim @books.size() == (old @books).size() and @sources.size == old @sources.size
+  claim every source in 0..@sources.size {
+    is_advanced((old @sources)[source], @sources[source], time)
+  }
+
   var expiries = List<Expiry>()
-  while @first_due() is some(due) and due.time <= time { expiries.push(@expire(due)) }
+  while @first_due() is some(due) and due.time <= time {
+    invariant @time == old @time and @books.reported == old @books.reported
+    invariant @books.size() == (old @books).size() and @sources.size == old @sources.size
+    invariant if time <= old @time { expiries.is_empty() and identical(self, old self) }
+    invariant every source in 0..@sources.size {
+      is_partly_advanced((old @sources)[source], @sources[source], time)
+    }
+
+    invariant are_in_order(expiries) and expiries.all(expiry => expiry.time <= time)
+    invariant every expiry: Expiry {
+      (old self).is_pending(expiry) == (expiries.has(expiry) or @is_pending(expiry))
+    }
+
+    invariant every expiry: Expiry {
+      if @is_pending(expiry) { expiries.all(done => precedes(done, expiry)) }
+    }
+
+    expiries.push(@expire(due))
+  }
+
   @time = max(@time, time)
   expiries
 }
@@ -32,8 +84,12 @@ data Due { time: Int, source: Int, is_silence: Bool }
 
 // A desk has only a few sources, so it asks each of them, and no message has to keep them in order.
 fn Desk.first_due(self) -> Due? {
+  claim is_first_due(@sources, @sources.size, result)
+
   var first: Due? = none
   for index, source in @sources {
+    invariant is_first_due(@sources, index, first)
+
     if source.lapses.first() is some(lapse) {
       first = first_of(first, Due { time: lapse.time, source: index, is_silence: false })
     }
@@ -53,17 +109,35 @@ inline fn first_of(found: Due?, other: Due) -> Due {
 }
 
 fn Desk.expire(edit self, due: Due) -> Expiry {
+  proved require is_first_due(@sources, @sources.size, due)
+  claim @time == old @time and @books.reported == old @books.reported
+  claim differ_only_in(old self, self, due.source)
+  claim is_partly_advanced((old @sources)[due.source], @sources[due.source], due.time)
+  claim result.time == due.time and due.time > @time
+  claim every expiry: Expiry {
+    (old self).is_pending(expiry) == (expiry == result or @is_pending(expiry))
+  }
+
+  claim every expiry: Expiry {
+    if @is_pending(expiry) { precedes(result, expiry) }
+  }
+
   Due { time, source, is_silence } = due
   if is_silence {
     @exclude_source(source)
     Expiry { time, source, cause: :silence }
   } else {
+    proof books_include_source(self, source)
     Expiry { time, source, cause: :lapse(@sources[source].lapse_first(edit @books)) }
   }
 }
 
 // Withdraws the quote that's first to lapse, and returns it.
 fn Source.lapse_first(edit self, edit books: Books) -> Quote {
+  proved require @is_valid() and books.includes(@quotes)
+  claim @is_valid() and keeps_others(old books, old @quotes, books, @quotes)
+  claim quote_in(old @quotes, result.id) == result
+
   lapse = @lapses.first() else panic("a lapse is due")
   @lapses.remove(lapse.id)
   placed = @quotes.remove(lapse.id) else panic("only a live quote has a lapse time")

@@ -8,25 +8,57 @@ pub data Lapse { time: Int, id: u64 }
 pub type Lapses { index: Box<Index>? = none }
 
 type Index { by_id: Map<u64, Int>, by_time: SortedMap<(Int, u64), ()> }
+  claim @by_time.is_valid()
+  claim every id, time in @by_id { @by_time.has((time, id)) }
+  claim every entry in @by_time.entries() { @by_id.get(entry.key.1) == entry.key.0 }
 
-pub fn Lapses.new() -> Lapses { Lapses {} }
+pub spec fn Lapses.time_of(self, id: u64) -> Int? {
+  if @index is some(index) { index.by_id.get(id) } else { none }
+}
 
-pub inline fn Lapses.is_empty(self) -> Bool { @index is none }
+pub fn Lapses.new() -> Lapses {
+  claim every id: u64 { result.time_of(id) is none }
+
+  Lapses {}
+}
+
+pub inline fn Lapses.is_empty(self) -> Bool {
+  claim if result {
+    every id: u64 { @time_of(id) is none }
+  }
+
+  @index is none
+}
 
 // Returns the earliest lapse, and the one with the lowest id if they tie.
 pub inline fn Lapses.first(self) -> Lapse? {
+  claim if result is some(first) { @time_of(first.id) == first.time }
+  claim every other: u64 {
+    if @time_of(other) is some(until) {
+      result is some(first) and (first.time < until or (first.time == until and first.id <= other))
+    }
+  }
+
   (time, id) = (try (try @index).by_time.first()).key
   Lapse { time, id }
 }
 
 // Gives the id this lapse time, in place of any that it had.
 pub fn Lapses.put(edit self, id: u64, time: Int) {
+  claim every other: u64 {
+    @time_of(other) == if other == id { some(time) } else { (old self).time_of(other) }
+  }
+
   var index = @index.take() else Box.of(Index { by_id: Map(), by_time: SortedMap.new() })
   index.put(id, time)
   @index = index
 }
 
 pub fn Lapses.remove(edit self, id: u64) {
+  claim every other: u64 {
+    @time_of(other) == if other == id { none } else { (old self).time_of(other) }
+  }
+
   edit index = @index else return
   index.remove(id)
   if index.by_id.is_empty() { @index = none }

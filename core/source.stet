@@ -10,10 +10,14 @@ type Source {
   silent_since: Int = 0,  // The time of its latest new message, or of the setting of its limit.
 }
 
-// An excluded source has no quotes, and no quote is for 0 tonnes.
+// An excluded source has no quotes, no quote is for 0 tonnes, and only live ones have lapse times.
 spec fn Source.is_valid(self) -> Bool {
   all_have_tonnage(@quotes.contents())
     and (not @sequence.is_excluded or has_nothing(@quotes.contents()))
+    and (every id: u64 {
+      @lapses.time_of(id) is none or @quotes.contents().get(id) is not none
+    })
+    and if @silence_limit is some(limit) { limit >= 1 }
 }
 
 inline fn Source.apply(edit self, edit books: Books, message: Message, now: Int) -> Outcome {
@@ -40,6 +44,10 @@ inline fn Source.apply(edit self, edit books: Books, message: Message, now: Int)
 
 // A quote that's replaced or withdrawn takes its lapse time with it.
 fn forget_lapses(edit lapses: Lapses, event: Event) {
+  claim every id: u64 {
+    lapses.time_of(id) == if affects(event, id) { none } else { (old lapses).time_of(id) }
+  }
+
   match event {
     :quote(quote) => lapses.remove(quote.id)
     :withdrawal(id) => lapses.remove(id)
@@ -55,6 +63,8 @@ fn Source.exclude(edit self, edit books: Books, reason: Reason) -> Outcome {
     and @sequence.is_excluded
     and @sequence.highest == old @sequence.highest
     and @sequence.last_resend == old @sequence.last_resend
+  claim @silence_limit == old @silence_limit and @silent_since == old @silent_since
+  claim every id: u64 { @lapses.time_of(id) is none }
 
   @sequence.exclude()
   @lapses = Lapses()

@@ -8,6 +8,47 @@ part of desk
 pub fn Desk.receive_timed(edit self, message: TimedMessage) -> Outcome {
   require 0 <= message.source < @source_count()
 
+  spec source = message.source
+  spec plain = Message { source, number: message.number, event: untimed(message.event) }
+  spec before = old @sources[source].sequence
+  spec is_resend = message.event is :resend(_)
+  spec is_old = (old self).is_stale(plain)
+  spec is_next = message.number == (before.highest else 0) + 1
+
+  // Lapse times make no difference to which messages count, or to who is excluded.
+  claim (result == :stale) == is_old
+  claim if is_old { identical(self, old self) }
+  claim @is_stale(plain)
+  claim (result == :applied)
+    == (not is_old
+      and (is_resend or (is_next and not before.is_excluded))
+      and is_in_range(plain.event, @route_count()))
+  claim (result == :excluded(:gap))
+    == (not is_old and not is_resend and not is_next and not before.is_excluded)
+  claim (result == :awaiting_resend) == (not is_old and not is_resend and before.is_excluded)
+  claim if result == :awaiting_resend { identical(@books, old @books) }
+  claim if not is_old {
+    @sources[source].sequence.highest == message.number
+      and @sources[source].sequence.last_resend
+        == (if is_resend { some(message.number) } else { before.last_resend })
+      and @sources[source].silent_since == @now()
+      and @is_excluded(source) == (result != :applied)
+  }
+
+  // A quote that it stores has just its own lapse time, and one that it leaves alone keeps its own.
+  claim if result == :applied {
+    every id: u64 {
+      stored = stored_by(message.event, id, @now())
+      if affects(plain.event, id) {
+        @live_quote(source, id) == stored?.quote and @lapse_time(source, id) == stored?.until
+      } else {
+        keeps_quote((old @sources)[source], @sources[source], id)
+      }
+    }
+  }
+
+  claim differ_only_in(old self, self, source)
+
   event = plain_event(message.event, @time, @route_count())
   outcome = @receive(Message { source: message.source, number: message.number, event })
   if outcome is :applied {
@@ -27,12 +68,45 @@ pub fn Desk.receive_all_timed(edit self, messages: [TimedMessage]) -> List<Outco
 }
 
 fn plain_event(event: TimedEvent, now: Int, route_count: Size) -> Event {
+  claim (result is :resend(_)) == (event is :resend(_))
+  claim is_in_range(result, route_count) == is_in_range(untimed(event), route_count)
+  claim every id: u64 { affects(result, id) == affects(untimed(event), id) }
+  claim if is_in_range(result, route_count) {
+    every id: u64 {
+      quote_after(result, id, none) == stored_by(event, id, now)?.quote
+    }
+  }
+
   match event {
     :quote(timed) => :quote(plain_quote(timed, now, route_count))
     :withdrawal(id) => :withdrawal(id)
-    :resend(resent) => :resend(resent.map(timed => plain_quote(timed, now, route_count)))
+    :resend(resent) => :resend(plain_quotes(resent, now, route_count))
     :heartbeat => :heartbeat
   }
+}
+
+fn plain_quotes(resent: [TimedQuote], now: Int, route_count: Size) -> List<Quote> {
+  claim result.size == resent.size
+  claim every at in 0..resent.size {
+    fits(result[at], route_count) == fits(resent[at].quote, route_count)
+  }
+
+  claim if result.all(quote => fits(quote, route_count)) {
+    every id: u64 {
+      last_with_id(result, id) == last_stored(resent, id, now)?.quote
+    }
+  }
+
+  plain = resent.map(timed => plain_quote(timed, now, route_count))
+  prove every id: u64 {
+    if plain.all(quote => fits(quote, route_count)) {
+      last_with_id(plain, id) == last_stored(resent, id, now)?.quote
+    }
+  } by {
+    same_quote_is_stored(plain, resent, id, now)
+  }
+
+  plain
 }
 
 // A quote that's out of range stays as it was sent, so that it's refused even if it's late.
@@ -45,10 +119,29 @@ fn plain_quote(timed: TimedQuote, now: Int, route_count: Size) -> Quote {
 fn is_late(timed: TimedQuote, now: Int) -> Bool { timed.until is some(until) and until <= now }
 
 fn record_lapses(edit lapses: Lapses, event: TimedEvent, now: Int) {
+  proved require every id: u64 {
+    if affects(untimed(event), id) { lapses.time_of(id) is none }
+  }
+
+  claim every id: u64 {
+    lapses.time_of(id)
+      == if affects(untimed(event), id) {
+        stored_by(event, id, now)?.until
+      } else {
+        (old lapses).time_of(id)
+      }
+  }
+
   match event {
     :quote(timed) => record_lapse(edit lapses, timed, now)
     :resend(resent) => {
-      for timed in resent { record_lapse(edit lapses, timed, now) }
+      for at, timed in resent {
+        invariant every id: u64 {
+          lapses.time_of(id) == last_stored(resent[..at], id, now)?.until
+        }
+
+        record_lapse(edit lapses, timed, now)
+      }
     }
     :withdrawal(_) | :heartbeat => {}
   }
