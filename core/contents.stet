@@ -72,7 +72,7 @@ pub proof fn update_moves_total(
 }
 
 // A total depends on which quotes there are, and not on their order.
-proof fn equal_totals(a: Contents, b: Contents, book: Int, key: SortKey) {
+pub proof fn equal_totals(a: Contents, b: Contents, book: Int, key: SortKey) {
   require every id: u64 { a.get(id) == b.get(id) }
   decreases a.size()
   claim total_in(a, book, key) == total_in(b, book, key)

@@ -4,7 +4,7 @@
 // `internal`. If one were `pub`, every program that imports the package would have to prove it all
 // again.
 
-part expiry, source, terms, timed, proofs/desk
+part expiry, source, terms, timed, proofs/desk, proofs/steps
 
 import masks
 import cpu/simd512
@@ -13,7 +13,7 @@ import ../ladders {
   TimedQuote, depth, max_price, max_tonnes,
 }
 import ./books { Books }
-import ./contents { Contents, all_have_tonnage, has_nothing, share_of, total_in }
+import ./contents { Contents, all_have_tonnage, equal_totals, has_nothing, share_of, total_in }
 import ./ladder as rows { Ladder, SortKey }
 import ./lapses { Lapses }
 import ./quotes { Quotes }

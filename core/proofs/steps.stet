@@ -1,0 +1,134 @@
+// The proof that it makes no difference how the time is advanced. Nothing calls this.
+
+part of desk
+
+// Advances one copy of a desk to each of the stops and then to `end`, and another straight there.
+pub fn steps_match_jump(desk: Desk, stops: [Int], end: Int) -> ProofOnly<Bool> {
+  require stops.all(stop => stop <= end)
+  claim result
+
+  var stepped = copy desk, jumped = copy desk
+  told_in_steps = advance_in_steps(edit stepped, stops, end)
+  told_at_once = jumped.advance_to(end)
+
+  proof order_is_unique(told_in_steps, told_at_once)
+  proof quotes_decide_ladders(stepped, jumped)
+  proof_only(
+    told_in_steps == told_at_once
+      and stepped.now() == jumped.now()
+      and have_same_sources(stepped, jumped)
+      and have_same_ladders(stepped, jumped)
+  )
+}
+
+spec fn have_same_sources(a: Desk, b: Desk) -> Bool {
+  a.sources.size == b.sources.size and every source in 0..a.sources.size {
+    a.sources[source].sequence.is_excluded == b.sources[source].sequence.is_excluded
+      and has_same_counts(a.sources[source], b.sources[source])
+      and every id: u64 { keeps_quote(a.sources[source], b.sources[source], id) }
+  }
+}
+
+spec fn have_same_ladders(a: Desk, b: Desk) -> Bool {
+  a.books.size() == b.books.size()
+    and every book in 0..a.books.size() { a.books.shown(book) == b.books.shown(book) }
+}
+
+// This is what `advance_to` claims of a single call.
+spec fn has_reached(start: Desk, desk: Desk, told: [Expiry]) -> Bool {
+  desk.books.size() == start.books.size()
+    and desk.sources.size == start.sources.size
+    and (every source in 0..desk.sources.size {
+      is_advanced(start.sources[source], desk.sources[source], desk.time)
+    })
+    and are_in_order(told)
+    and every expiry: Expiry {
+      told.has(expiry) == (start.is_pending(expiry) and expiry.time <= desk.time)
+    }
+}
+
+fn advance_in_steps(edit desk: Desk, stops: [Int], end: Int) -> List<Expiry> {
+  proved require stops.all(stop => stop <= end)
+  claim has_reached(old desk, desk, result) and desk.time == max(old desk.time, end)
+
+  start = copy desk
+  var told = List<Expiry>()
+  for stop in stops {
+    invariant has_reached(start, desk, told) and start.time <= desk.time <= max(start.time, end)
+
+    step(start, edit desk, edit told, stop)
+  }
+
+  step(start, edit desk, edit told, end)
+  told
+}
+
+fn step(start: Desk, edit desk: Desk, edit told: List<Expiry>, time: Int) {
+  proved require has_reached(start, desk, told)
+  claim has_reached(start, desk, told) and desk.time == max(old desk.time, time)
+
+  prove every expiry: Expiry {
+    desk.is_pending(expiry) == (start.is_pending(expiry) and expiry.time > desk.time)
+  }
+
+  told.append(desk.advance_to(time))
+}
+
+// There's only one way to put the same reports in order.
+proof fn order_is_unique(a: [Expiry], b: [Expiry]) {
+  require are_in_order(a) and are_in_order(b)
+  require every expiry: Expiry { a.has(expiry) == b.has(expiry) }
+  decreases a.size
+  claim a == b
+
+  if a.size > 0 { prove b.has(a[a.size - 1]) }
+  if b.size > 0 { prove a.has(b[b.size - 1]) }
+  if a.size > 0 and b.size > 0 {
+    prove a[a.size - 1] == b[b.size - 1]
+    order_is_unique(a[..a.size - 1], b[..b.size - 1])
+  }
+}
+
+proof fn quotes_decide_ladders(a: Desk, b: Desk) {
+  require have_same_sources(a, b) and a.books.size() == b.books.size()
+  claim have_same_ladders(a, b)
+
+  prove every book in 0..a.books.size() { a.books.shown(book) == b.books.shown(book) } by {
+    prove every key: SortKey { a.books.total_at(book, key) == b.books.total_at(book, key) } by {
+      quotes_decide_total(a.sources, b.sources, book, key)
+    }
+
+    totals_decide_ladder(a.books.top(book), b.books.top(book))
+  }
+}
+
+proof fn quotes_decide_total(a: [Source], b: [Source], book: Int, key: SortKey) {
+  require a.size == b.size
+  require every source in 0..a.size {
+    every id: u64 { keeps_quote(a[source], b[source], id) }
+  }
+
+  claim total_of(a, book, key) == total_of(b, book, key)
+
+  prove every source in 0..a.size {
+    total_in(a[source].quotes.contents(), book, key)
+      == total_in(b[source].quotes.contents(), book, key)
+  } by {
+    equal_totals(a[source].quotes.contents(), b[source].quotes.contents(), book, key)
+  }
+}
+
+proof fn totals_decide_ladder(a: Ladder, b: Ladder) {
+  require a.is_valid() and b.is_valid()
+  require every key: SortKey {
+    if key <= a.last_key() and key <= b.last_key() { a.total_at(key) == b.total_at(key) }
+  }
+
+  claim a == b
+
+  prove every k in 0..depth { a.keys[k] == b.keys[k] and a.tonnes[k] == b.tonnes[k] } by {
+    if SortKey.of(min(a.keys[k], b.keys[k])) is some(key) {
+      prove a.total_at(key) == b.total_at(key)
+    }
+  }
+}
