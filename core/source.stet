@@ -38,7 +38,11 @@ inline fn Source.apply(edit self, edit books: Books, message: Message, now: Int)
     return @exclude(edit books, reason)
   }
 
-  if not @lapses.is_empty() { forget_lapses(edit @lapses, message.event) }
+  // A heartbeat does so little that even looking for lapse times would slow it by a tenth.
+  if message.event is not :heartbeat and not @lapses.is_empty() {
+    forget_lapses(edit @lapses, message.event)
+  }
+
   :applied
 }
 
