@@ -222,3 +222,18 @@ test "a quote can lapse at the largest time, and a source that never sent can fa
   expect desk.advance_to(largest) == [silence(1005, 1), lapse(largest, 0, bid_a)]
   expect not desk.is_excluded(0) and desk.next_due() is none
 }
+
+test "a timed batch with an unknown source panics" {
+  sim.allow_panics(1)
+  known = TimedMessage { source: 0, number: 1, event: :heartbeat }
+  unknown = TimedMessage { ..known, source: each(-1, 1) }
+  has_panicked = tasks.isolated(() => {
+    var desk = Desk(1, 1)
+    _ = desk.receive_all_timed([known, unknown])
+    false
+  }) catch _ {
+    true
+  }
+
+  expect has_panicked
+}
