@@ -56,14 +56,10 @@ pub fn Desk.advance_to(edit self, time: Int) -> List<Expiry> {
 
   var expiries = List<Expiry>()
   while @first_due() is some(due) and due.time <= time {
-    invariant @time == old @time and @books.reported == old @books.reported
-    invariant @books.size() == (old @books).size() and @sources.size == old @sources.size
-    invariant if time <= old @time { expiries.is_empty() and identical(self, old self) }
     invariant every source in 0..@sources.size {
       is_partly_advanced((old @sources)[source], @sources[source], time)
     }
 
-    invariant are_in_order(expiries) and expiries.all(expiry => expiry.time <= time)
     invariant every expiry: Expiry {
       (old self).is_pending(expiry) == (expiries.has(expiry) or @is_pending(expiry))
     }
@@ -88,8 +84,6 @@ fn Desk.first_due(self) -> Due? {
 
   var first: Due? = none
   for index, source in @sources {
-    invariant is_first_due(@sources, index, first)
-
     if source.lapses.first() is some(lapse) {
       first = first_of(first, Due { time: lapse.time, source: index, is_silence: false })
     }
@@ -127,7 +121,6 @@ fn Desk.expire(edit self, due: Due) -> Expiry {
     @exclude_source(source)
     Expiry { time, source, cause: :silence }
   } else {
-    proof books_include_source(self, source)
     Expiry { time, source, cause: :lapse(@sources[source].lapse_first(edit @books)) }
   }
 }

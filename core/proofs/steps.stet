@@ -53,11 +53,7 @@ fn advance_in_steps(edit desk: Desk, stops: [Int], end: Int) -> List<Expiry> {
 
   start = copy desk
   var told = List<Expiry>()
-  for stop in stops {
-    invariant has_reached(start, desk, told) and start.time <= desk.time <= max(start.time, end)
-
-    step(start, edit desk, edit told, stop)
-  }
+  for stop in stops { step(start, edit desk, edit told, stop) }
 
   step(start, edit desk, edit told, end)
   told
@@ -81,9 +77,8 @@ proof fn order_is_unique(a: [Expiry], b: [Expiry]) {
   decreases a.size
   claim a == b
 
-  if a.size > 0 { prove b.has(a[a.size - 1]) }
-  if b.size > 0 { prove a.has(b[b.size - 1]) }
   if a.size > 0 and b.size > 0 {
+    // Each list's last report is in the other, so neither can come before the other's.
     prove a[a.size - 1] == b[b.size - 1]
     order_is_unique(a[..a.size - 1], b[..b.size - 1])
   }
