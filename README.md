@@ -1,5 +1,5 @@
 # ladders
-Keeps the best eight bids and offers for each shipping route, with the total tonnage at each price, from the changing quotes of several sources. It tells you which visible rows changed. A source that skips a message number is left out until it resends everything.
+Keeps the best eight bids and offers for each shipping route, with the total tonnage at each price, from the changing quotes of several sources. It tells you which visible rows changed. A source that skips a message number is left out until it resends everything. So is one that falls silent, and a quote can have a time at which it lapses.
 
 Add it to your project with `stet add PATH/TO/THIS/FOLDER freight/ladders`, and then:
 
@@ -21,7 +21,7 @@ fn main() {
 }
 ```
 
-That prints `route 7, bid row 0: 340000 t at 2410`. demo/main.stet is a longer session, with a lost message. Build it with `stet build demo/main.stet -o tmp/demo`.
+That prints `route 7, bid row 0: 340000 t at 2410`. demo/main.stet is a longer session, with a lost message, a lapse and a silence. Build it with `stet build demo/main.stet -o tmp/demo`.
 
 | Call | What it does |
 |-|-|
@@ -50,10 +50,57 @@ If the snapshot is older than a message that you've already passed on, it's `:st
 
 A second resend with the same number is stale, whether the first was applied or refused. So a source that disconnects after a resend, with nothing sent since, needs a higher number to come back. So does one whose resend had a bad quote. A snapshot taken after its next message, even a heartbeat, will do.
 
+## Lapses and silence
+The desk has a time, which is an Int in a unit of your choice. It starts at 0, and only you move it.
+
+```stet
+import freight/ladders { Desk, Quote, TimedMessage, TimedQuote }
+
+fn main() {
+  var desk = Desk(routes: 300, sources: 2)
+  desk.set_silence_limit(0, 60)
+  quote = Quote { id: 1, route: 7, side: :bid, price: 2410, tonnes: 170_000 }
+  timed = TimedQuote { quote, until: 45 }
+  outcome = desk.receive_timed(TimedMessage { source: 0, number: 1, event: :quote(timed) })
+  if outcome is :excluded(reason) { Console.print("ask source 0 to resend: {reason}") }
+
+  // A real caller would set a timer for that time, and take the changes after advancing.
+  while desk.next_due() is some(time) {
+    for expiry in desk.advance_to(time) {
+      match expiry.cause {
+        :lapse(lapsed) => Console.print("at {expiry.time}, quote {lapsed.id} lapsed")
+        :silence => Console.print("at {expiry.time}, ask source {expiry.source} to resend")
+      }
+    }
+  }
+}
+```
+
+That prints `at 45, quote 1 lapsed`, and then `at 60, ask source 0 to resend`.
+
+| Call | What it does |
+|-|-|
+| `receive_timed(message)` | Does as `receive` does, but each quote, alone or in a resend, is a `TimedQuote` that may have an `until`. |
+| `receive_all_timed(messages)` | The same for a batch. |
+| `set_silence_limit(source, limit)` | Sets or changes how long the source may be silent, which is at least 1. `none` removes the limit. |
+| `now()` | Returns the desk's time. |
+| `advance_to(time)` | Moves the time on, and returns an `Expiry` for each quote that lapsed and each source that fell silent, with the time when it fell due. The same or an earlier time does nothing. |
+| `next_due()` | Returns the earliest time to which advancing would report something, or none. Any message can change it. |
+
+Messages and limits are dated by the desk's time, and not by your clock. So advance to the present before you set a limit or pass on a message.
+
+A quote goes as if withdrawn when the time reaches its `until`. One that arrives at or after that is treated like a quote for 0 tonnes, and isn't reported. You can mix timed and plain messages, even from one source. A quote that replaces another has only its own lapse time, so one that comes through `receive` never lapses.
+
+A source's silence counts from its latest message that wasn't stale, or from when its limit was last set, if that's later. When it reaches the limit, the source is excluded as by `exclude_source`, and its quotes that would have lapsed later aren't reported. A limit outlasts exclusions and resets.
+
+Reports come in order of time. At the same time, lapses come first, by source and then id, and then silences, by source. The rows that change come from `take_changes`, as usual.
+
 ## How it works
 Each side of each route has one eight-row ladder, with the totals of all sources. A message edits it with vector shuffles that open or close a place. The deeper prices wait in a reserve, which has a cell for each of the hundred or so prices just behind the ladder, and keeps any others sorted. When a source resends, its own ladders are built, and a bitonic network merges each with that of the other sources.
 
-Each source's quotes are in a hash table. An ordinary quote takes about 15 bytes there, and a source with scattered ids or very large numbers takes about 26. The code for all that is in core/.
+Each source's quotes are in a hash table. An ordinary quote takes about 15 bytes there, and a source with scattered ids or very large numbers takes about 26.
+
+A source's lapse times are kept beside its quotes, in a map by id and a sorted map by time. Each has one entry for a quote, however often it's extended. To find what's due next, the desk looks at each source's first lapse and its silence limit. So `next_due`, `advance_to` and each report take time in proportion to the number of sources. The code for all that is in core/.
 
 ## Speed
 These times are from one core of a shared 2.1 GHz Xeon with AVX-512, and include taking the changes. They vary by about a fifth from run to run. With only AVX2, add about 5%.
@@ -79,17 +126,32 @@ In bench/main.stet, each message goes to a random route.
 | 900 | 12 | 1,080,000 | 100 ns | 85 ns | 4 ms |
 | 1 | 2 | 1,000,000 | 1,400 ns | 1,400 ns | 400 ms |
 
+### With lapse times
+These are from one core of a shared AMD EPYC, which is faster than that Xeon. bench/lapsing.stet plays the busy desk's usual feed with a random lapse time on every quote and a silence limit on every source, and 1.2 million quotes lapse. After each message it advances, asks what's due and takes the changes.
+
+| The busy desk | 20 million messages | A message, singly | The desk holds |
+|-|-:|-:|-:|
+| With no lapse times | 0.7 s | 38 ns | 2.9 MB |
+| With a lapse time on every quote | 10 s | 520 ns | About 12 MB |
+
+The second took from 9 to 16 s, as the machine's load varied. Most of the extra time goes to the two maps of lapse times. Sending a million quotes and letting them lapse one at a time takes 0.5 s.
+
 ## What's proved
-These hold for a desk of any size, after any series of calls. The claims are in core/desk.stet, and the words that they use are defined in core/terms.stet.
+These hold for a desk of any size, after any series of calls. The claims are in core/desk.stet, core/timed.stet and core/expiry.stet, and the words that they use are defined in core/terms.stet.
 
 - **Ladders.** `ladder` returns the best prices of all live quotes, best first, each with the exact total of its tonnage. A quoted price is only left out if the ladder is full of better ones. So when a visible price goes, the next best takes its place.
 - **Live quotes.** A new desk has none. A message that's applied stores its quote, withdraws its id or replaces all its source's quotes, and changes no other quote. A quote for 0 tonnes is a withdrawal, and if a resend has an id twice, the later quote counts.
 - **Valid messages are applied.** `receive` applies a message exactly when its quotes are within the limits above, and it's either the next one from a source in good standing or a resend that isn't stale.
 - **Repeats.** A message is stale exactly when its number is no higher than the highest recorded for its source, and it isn't the first resend with that highest number. A stale message changes nothing, and any other has its number recorded. Between calls of `reset_source`, a message that has come before stays stale, and so does any other resend with the same number as an earlier resend.
-- **Snapshots.** The first resend with its source's latest number, if its quotes are within the limits, leaves that source in good standing with exactly those quotes.
+- **Snapshots.** The first resend with its source's latest number, if its quotes are within the limits, leaves that source in good standing with exactly those quotes, apart from any that count as withdrawals.
 - **Gaps.** A new message that isn't applied leaves its source excluded, as `exclude_source` and `reset_source` do. An excluded source has no quotes on any ladder or in reserve, and only a resend ends that. A message that's ignored while it waits changes no ladder.
 - **Changes.** `take_changes` lists exactly the rows that differ from what was last reported, each once and with what it shows now. So a screen that starts empty and applies them all matches the ladders. `take_changes_into` does the same, and keeps what the list already had. Neither changes a ladder or a quote.
 - **Batches.** `receive_all` returns the same outcomes as `receive` on each message in turn, and leaves the desk the same.
+- **Timed messages.** `receive_timed` follows the same rules for which messages are applied, which are stale and who is excluded. Each quote that it stores has just its own lapse time, and one that arrives at or after that time is a withdrawal. A quote that `receive` stores has no lapse time.
+- **Lapses.** No live quote has reached its lapse time, so none counts on a ladder then. An advance only removes a quote if its lapse time has come or its source has fallen silent. It uses no message number.
+- **Silence.** A source in good standing has been silent for less than its limit, and an advance excludes just those that reach it. Only `set_silence_limit` changes a limit, and only `advance_to` changes the time.
+- **Reports.** `advance_to` returns exactly the lapses and silences that fall due, each once and in the order above. `next_due` is the earliest time at which there is one.
+- **Jumps and steps.** Advancing in any number of steps gives the same reports in the same order as one jump, and the same quotes, ladders and exclusions. That claim is in core/proofs/steps.stet.
 
 Those rest on claims about each part, which are proved too: the shuffles, the merge network, the reserve and the hash table.
 
@@ -100,8 +162,9 @@ The proofs are about calls that return, so they don't rule out a panic. They tak
 - That a ladder has eight rows, and that the limits on a quote are the numbers above.
 - Which reason and which quote `:excluded` names, when a quote is out of range.
 - That changes come grouped by ladder, with the best row first.
+- That `receive_all_timed` does the same as `receive_timed` on each message.
 
-Random sessions are compared with a plain sort of all live quotes (tests/model.tests), on tiny desks and on one of 16,385 routes. test/full_size.stet plays two million messages over 500 routes, and over one very deep route. test/busy_desk.stet checks that a million messages of each feed above give the changes that they did before the package was tuned. test/importer.sh runs the example above in a new program, and checks that it doesn't have to prove the package again. Speed and memory are only measured by hand.
+Random sessions are compared with a plain sort of all live quotes (tests/model.tests), on tiny desks and on one of 16,385 routes. Some have lapses and silences too, and test/lapsing.stet lets a million quotes lapse within ten seconds. test/full_size.stet plays two million messages over 500 routes, and over one very deep route. test/busy_desk.stet checks that a million messages of each feed above give the changes that they did before the package was tuned. test/importer.sh runs the examples above in a new program, and checks that it doesn't have to prove the package again. Otherwise, speed and memory are only measured by hand.
 
 ## What's checked at run time
-Totals are 64-bit, and one that overflowed would panic and not wrap. Passing a source that the desk doesn't have panics, and so does asking for the ladder of an unknown route. `receive_all` checks all its messages' sources before it applies any.
+Totals are 64-bit, and one that overflowed would panic and not wrap. Passing a source that the desk doesn't have panics, and so does asking for the ladder of an unknown route, or setting a silence limit below 1. `receive_all` and `receive_all_timed` check all their messages' sources before they apply any.
