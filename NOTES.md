@@ -1,7 +1,7 @@
 # Notes
 
 ## Open questions about the spec
-None.
+- Should a source be reconnected if it missed a message while it was disconnected? The ticket that added reconnecting names only a reset and an applied resend as ending the chance. But rule 4 outranks it: the old quotes might include one that the source has since withdrawn, and no later message would show that. So reconnecting says no after a skipped number, an ignored quote or withdrawal, or a refused resend. Stale messages and heartbeats that come in order lose nothing, so it still says yes after those.
 
 ## Rules that must always hold
 1. A ladder shows the best prices of all live quotes, best first, just as a plain sort would.
@@ -14,6 +14,8 @@ None.
 8. No quote counts on a ladder at or after its lapse time, and none lapses before it.
 9. A source in good standing has been silent for less than its limit, and none is excluded for silence sooner.
 10. With no other calls between, advancing in one jump or in many steps gives the same reports in the same order, and the same ladders and exclusions.
+11. Disconnecting a source in good standing and reconnecting it, with no call between, leaves every ladder, quote and lapse time as it was.
+12. Reconnecting one source changes no other source's quotes or standing.
 
 ## Other rules
 - A ladder has eight rows.
@@ -38,11 +40,15 @@ None.
 - A lapse is like a withdrawal, whether the quote is visible or in reserve. It uses no message number and excludes nobody.
 - A quote that replaces another has only its own lapse time: earlier, later or none.
 - A source has no silence limit at first. A limit outlasts exclusions and resets, and one below 1 panics.
-- Silence counts from the source's latest message that wasn't stale, or from the latest setting of its limit if that's later, even a setting to the same value.
-- A source that reaches its limit is excluded as for a disconnect. One that's already excluded doesn't fall silent, and a limit that would run out past the largest time never does.
+- Silence counts from the source's latest message that wasn't stale, its latest reconnect or the latest setting of its limit, whichever came last. A setting to the same value counts too.
+- A source that reaches its limit is excluded until it resends, and can't be reconnected. One that's already excluded doesn't fall silent, and a limit that would run out past the largest time never does.
 - An advance reports in order of when things fell due. At the same time, lapses come first, by source and then id, and then silences, by source.
 - Only a quote that lapsed is reported. One that arrived too late isn't, nor is one whose source fell silent before its lapse time.
 - The next thing is due at exactly the earliest time to which advancing would report something.
-- Advancing and asking what's due don't take time in proportion to the quotes that stay live. Memory follows the number of live quotes, and not how often they're extended.
+- Advancing and asking what's due don't take time in proportion to the quotes that stay live. Memory follows the number of quotes that are live or kept for a reconnect, and not how often they're extended.
+- A source can be reconnected if it was in good standing when the caller disconnected it, and since then it hasn't been reset, had a resend applied or missed a message. There's no limit on how long that may take. Otherwise reconnecting says no, and changes nothing.
+- Disconnecting a source that's already excluded, for any reason, changes nothing.
+- A reconnect uses no message number, and brings each quote back with its id and lapse time. One whose lapse time the desk has reached stays gone, and is never reported.
+- Until it's reconnected, a disconnected source is like any other excluded one. A program that never reconnects builds unchanged, gets the same answers and is as fast as before.
 - A program that was written before there were times builds unchanged and gets the same answers, in at most a tenth more time and memory. So the types that it uses get no new field or case, which would break its patterns.
 - Tests are enough for panics and hangs.
