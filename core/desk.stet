@@ -4,7 +4,7 @@
 // `internal`. If one were `pub`, every program that imports the package would have to prove it all
 // again.
 
-part expiry, source, terms, timed, proofs/desk, proofs/steps
+part expiry, reconnect, source, terms, timed, proofs/desk, proofs/steps
 
 import masks
 import cpu/simd512
@@ -248,8 +248,8 @@ inline fn Desk.check_sources(self, messages: [Message]) {
   }
 }
 
-// Call this when a source disconnects. Its quotes are left out until it resends everything, and
-// the messages that it has already sent are still stale if they come again.
+// Call this when a source disconnects. Its quotes are left out until it resends everything or is
+// reconnected, and the messages that it has already sent are still stale if they come again.
 pub fn Desk.exclude_source(edit self, source: Int) {
   require 0 <= source < @source_count()
   claim @is_excluded(source)
@@ -259,9 +259,7 @@ pub fn Desk.exclude_source(edit self, source: Int) {
   claim every id: u64 { @live_quote(source, id) is none }
   claim differ_only_in(old self, self, source)
 
-  @sources[source].sequence.exclude()
-  @sources[source].lapses = Lapses()
-  swap_quotes(edit @books, edit @sources[source].quotes, Quotes())
+  @sources[source].disconnect(edit @books)
 }
 
 // Call this when a source starts its numbers again. Its quotes are left out until it resends
@@ -274,6 +272,7 @@ pub fn Desk.reset_source(edit self, source: Int) {
   claim differ_only_in(old self, self, source)
 
   @exclude_source(source)
+  @sources[source].parked = none
   @sources[source].sequence.reset()
 }
 

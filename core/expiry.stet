@@ -119,6 +119,7 @@ fn Desk.expire(edit self, due: Due) -> Expiry {
   Due { time, source, is_silence } = due
   if is_silence {
     @exclude_source(source)
+    @sources[source].parked = none  // Only the caller's own disconnect can be undone.
     Expiry { time, source, cause: :silence }
   } else {
     Expiry { time, source, cause: :lapse(@sources[source].lapse_first(edit @books)) }

@@ -7,7 +7,9 @@ type Source {
   quotes: Quotes,
   lapses: Lapses = Lapses(),
   silence_limit: Int? = none,
-  silent_since: Int = 0,  // The time of its latest new message, or of the setting of its limit.
+  silent_since: Int = 0,  // The time of its latest new message, reconnect or setting of its limit.
+  // It has this just while it can be reconnected.
+  parked: Box<Parked>? = none,
 }
 
 // An excluded source has no quotes, no quote is for 0 tonnes, and only live ones have lapse times.
@@ -28,9 +30,12 @@ inline fn Source.apply(edit self, edit books: Books, message: Message, now: Int)
   verdict = @sequence.admit(message.number, message.event is :resend(_))
   if verdict != :stale { @silent_since = now }
   match verdict {
-    :apply => {}
+    :apply => if message.event is :resend(_) { @parked = none }
     :stale => return :stale
-    :still_excluded => return :awaiting_resend
+    :still_excluded => {
+      if @parked is not none { keep_up_with(edit @parked, message) }
+      return :awaiting_resend
+    }
     :gap => return @exclude(edit books, :gap)
   }
 

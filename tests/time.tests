@@ -1,40 +1,12 @@
 // Examples of the desk's time, as a caller sees it.
 
 import ladders {
-  Change, Desk, Event, Expiry, Message, Outcome, Quote, Row, Side, TimedEvent, TimedMessage,
-  TimedQuote, max_price, max_tonnes,
+  Change, Desk, Event, Expiry, Outcome, Quote, Row, Side, TimedEvent, TimedMessage, TimedQuote,
+  max_price, max_tonnes,
 }
 import sim
 import tasks
-
-fn bid(id: u64, price: Int, tonnes: Int) -> Quote {
-  Quote { id, route: 0, side: :bid, price, tonnes }
-}
-
-const bid_a = bid(1, 2400, 70_000)
-const bid_b = bid(2, 2410, 50_000)
-const bid_c = bid(3, 2390, 30_000)
-
-fn until(time: Int?, quote: Quote) -> TimedQuote { TimedQuote { quote, until: time } }
-
-fn send(edit desk: Desk, source: Int, number: u64, take event: Event) -> Outcome {
-  desk.receive(Message { source, number, event })
-}
-
-fn send_timed(edit desk: Desk, source: Int, number: u64, take event: TimedEvent) -> Outcome {
-  desk.receive_timed(TimedMessage { source, number, event })
-}
-
-// Says whether the bids of route 0 are just these quotes, each on a row of its own.
-fn shows(desk: Desk, quotes: [Quote]) -> Bool {
-  desk.ladder(0, :bid) == quotes.map(quote => Row { price: quote.price, tonnes: quote.tonnes })
-}
-
-fn lapse(time: Int, source: Int, quote: Quote) -> Expiry {
-  Expiry { time, source, cause: :lapse(quote) }
-}
-
-fn silence(time: Int, source: Int) -> Expiry { Expiry { time, source, cause: :silence } }
+import ./helpers { bid, bid_a, bid_b, bid_c, lapse, send, send_timed, shows, silence, until }
 
 test "the time starts at 0, and never goes back" {
   var desk = Desk(1, each(0, 2))

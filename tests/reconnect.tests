@@ -1,0 +1,162 @@
+// Examples of undoing a disconnect, as a caller sees it.
+
+import ladders { Change, Desk, Event, Message, Quote, Row, TimedEvent }
+import sim
+import tasks
+import ./helpers { bid, bid_a, bid_b, lapse, send, send_timed, shows, silence, until }
+
+// Source 0 has sent A as message 1, and has then been disconnected.
+fn disconnected_desk() -> Desk {
+  var desk = Desk(1, 2)
+  expect send(edit desk, 0, 1, :quote(bid_a)) == :applied
+  desk.exclude_source(0)
+  desk
+}
+
+test "a reconnect brings a source's quotes back, and uses no message number" {
+  var desk = Desk(1, 2)
+  expect send(edit desk, 0, 1, :quote(bid_a)) == :applied
+  expect send(edit desk, 0, 2, :quote(bid_b)) == :applied
+  expect send(edit desk, 1, 1, :quote(bid_a)) == :applied
+  desk.exclude_source(0)
+  _ = desk.take_changes()
+
+  expect desk.reconnect_source(0) and not desk.is_excluded(0)
+  expect desk.take_changes() == [
+    Change { route: 0, side: :bid, position: 0, row: Row { price: 2410, tonnes: 50_000 } },
+    Change { route: 0, side: :bid, position: 1, row: Row { price: 2400, tonnes: 140_000 } },
+  ]
+
+  expect send(edit desk, 0, 2, :quote(bid_b)) == :stale
+  expect send(edit desk, 0, 3, :withdrawal(2)) == :applied
+  expect desk.ladder(0, :bid) == [Row { price: 2400, tonnes: 140_000 }]
+}
+
+test "quotes in reserve come back too, even after a second disconnect" {
+  bids = List.filled_by(9, n => bid(u64(n + 1), 2401 + n, 1000))
+  var desk = Desk(1, 2)
+  expect send(edit desk, 0, 1, :resend(bids)) == :applied
+  _ = desk.take_changes()
+  desk.exclude_source(0)
+  desk.exclude_source(0)
+
+  expect desk.reconnect_source(0) and desk.take_changes() == []
+  expect not desk.reconnect_source(0)
+  expect send(edit desk, 0, 2, :withdrawal(9)) == :applied and shows(desk, bids[..8].reversed())
+}
+
+test "a quote keeps its lapse time, and stays gone unreported if that has come" {
+  var desk = Desk(1, 2)
+  expect send_timed(edit desk, 0, 1, :quote(until(100, bid_a))) == :applied
+  expect send_timed(edit desk, 0, 2, :quote(until(50, bid_b))) == :applied
+  desk.exclude_source(0)
+  expect desk.next_due() is none and desk.advance_to(each(50, 99)) == []
+
+  expect desk.reconnect_source(0) and shows(desk, [bid_a]) and desk.next_due() == 100
+  expect desk.advance_to(100) == [lapse(100, 0, bid_a)]
+}
+
+test "silence counts from a reconnect, and a source that fell silent can't be reconnected" {
+  var desk = Desk(1, 2)
+  desk.set_silence_limit(0, 30)
+  expect send(edit desk, 0, 1, :quote(bid_a)) == :applied and desk.advance_to(20) == []
+  desk.exclude_source(0)
+  expect desk.advance_to(200) == []
+  expect desk.reconnect_source(0) and shows(desk, [bid_a]) and desk.next_due() == 230
+
+  expect desk.advance_to(230) == [silence(230, 0)] and not desk.reconnect_source(0)
+  desk.exclude_source(0)
+  expect not desk.reconnect_source(0) and desk.is_excluded(0) and shows(desk, [])
+}
+
+test "a resend leaves no disconnect to undo" {
+  var desk = disconnected_desk()
+  expect send(edit desk, 0, each(2, 1), :resend([bid_b])) == :applied
+  expect not desk.reconnect_source(0) and shows(desk, [bid_b])
+  desk.exclude_source(0)
+  expect desk.reconnect_source(0) and shows(desk, [bid_b])
+}
+
+test "a reset leaves no disconnect to undo, for just that source" {
+  var desk = Desk(1, 2)
+  expect send(edit desk, 0, 1, :quote(bid_a)) == :applied
+  expect send(edit desk, 1, 1, :quote(bid_b)) == :applied
+  for source in 0..2 { desk.exclude_source(source) }
+  desk.reset_source(0)
+
+  expect not desk.reconnect_source(0) and desk.reconnect_source(1)
+  expect shows(desk, [bid_b]) and desk.is_excluded(0) and not desk.is_excluded(1)
+}
+
+test "reconnecting a source in good standing doesn't restart its silence" {
+  var desk = Desk(1, 2)
+  desk.set_silence_limit(0, 30)
+  expect desk.advance_to(20) == []
+  expect not desk.reconnect_source(0) and desk.next_due() == 30
+}
+
+test "a disconnect and a reconnect don't close an earlier gap" {
+  var desk = Desk(1, 2)
+  expect send(edit desk, 0, 1, :quote(bid_a)) == :applied
+  expect send(edit desk, 0, 3, :heartbeat) == :excluded(:gap)
+  desk.exclude_source(0)
+  expect not desk.reconnect_source(0) and desk.is_excluded(0) and shows(desk, [])
+}
+
+test "a source that missed a message while it was disconnected has to resend" {
+  var desk = disconnected_desk()
+  (number, event) = each(
+    (2, TimedEvent.withdrawal(1)),
+    (2, TimedEvent.quote(until(100, bid_b))),
+    (3, TimedEvent.heartbeat),
+  )
+  expect send_timed(edit desk, 0, u64(number), event) == :awaiting_resend
+
+  // Neither a heartbeat that follows on nor another disconnect makes up for it.
+  expect send(edit desk, 0, u64(number + 1), :heartbeat) == :awaiting_resend
+  desk.exclude_source(0)
+  expect not desk.reconnect_source(0) and desk.is_excluded(0) and shows(desk, [])
+  expect send(edit desk, 0, 4, :resend([bid_b])) == :applied and shows(desk, [bid_b])
+}
+
+test "a refused resend counts as a missed message" {
+  var desk = disconnected_desk()
+  bad = Quote { ..bid_b, route: 1 }
+  expect send(edit desk, 0, each(1, 2, 9), :resend([bad])) == :excluded(:unknown_route(bad))
+  expect not desk.reconnect_source(0) and desk.is_excluded(0) and shows(desk, [])
+}
+
+test "stale messages, and heartbeats that come in order, don't stop a reconnect" {
+  numbered: List<(u64, Event)> = [
+    (1, :withdrawal(1)),
+    (2, :heartbeat),
+    (3, :heartbeat),
+    (2, :resend([])),
+  ]
+
+  var desk = disconnected_desk()
+  expect desk.receive_all(numbered.map(((number, event)) => Message { source: 0, number, event }))
+    == [:stale, :awaiting_resend, :awaiting_resend, :stale]
+  expect desk.reconnect_source(0) and send(edit desk, 0, 3, :heartbeat) == :stale
+  expect send(edit desk, 0, 4, :quote(bid_b)) == :applied and shows(desk, [bid_b, bid_a])
+}
+
+test "a source that has sent nothing can be reconnected, and still begins at 1" {
+  var desk = Desk(1, 2)
+  desk.exclude_source(0)
+  expect desk.reconnect_source(0) and send(edit desk, 0, 1, :quote(bid_a)) == :applied
+}
+
+test "reconnecting an unknown source panics" {
+  sim.allow_panics(1)
+  source = each(-1, 2)
+  has_panicked = tasks.isolated(() => {
+    var desk = Desk(1, 2)
+    _ = desk.reconnect_source(source)
+    false
+  }) catch _ {
+    true
+  }
+
+  expect has_panicked
+}
