@@ -16,6 +16,7 @@ pub data Model {
   now: Int = 0,
   limits: Map<Int, Limit> = Map(),
   heard_at: Map<Int, Int> = Map(),  // The time of each source's latest message that wasn't stale.
+  undoable: Map<Int, List<Live>> = Map(),  // The quotes at each disconnect that can be undone.
 }
 
 pub fn Model.ladder(self, route: Int, side: Side) -> List<Row> {
@@ -39,23 +40,42 @@ pub fn Model.receive(edit self, message: Message, untils: [Int?] = []) -> Outcom
   if earlier.has(message.number) and not is_first_resend { return :stale }
   @received.push((source, message.number))
   @heard_at[source] = @now
+  is_next = message.number == (earlier.max() else 0) + 1
 
   if message.event is :resend(quotes) {
+    @undoable.swap_remove(source)
     @excluded.retain(other => other != source)
     @live.retain(entry => entry.source != source)
     return @put_all(source, quotes, untils)
   }
 
-  if @excluded.has(source) { return :awaiting_resend }
-  if message.number != (earlier.max() else 0) + 1 { return @exclude(source, :gap) }
+  if @excluded.has(source) {
+    if not is_next or message.event is :quote(_) | :withdrawal(_) { @undoable.swap_remove(source) }
+    return :awaiting_resend
+  }
+
+  if not is_next { return @exclude(source, :gap) }
   if message.event is :quote(quote) { return @put_all(source, [quote], untils) }
   if message.event is :withdrawal(id) { @remove(source, id) }
   :applied
 }
 
-pub fn Model.exclude_source(edit self, source: Int) { _ = @exclude(source, :gap) }
+pub fn Model.exclude_source(edit self, source: Int) {
+  if @excluded.has(source) { return }
+  @undoable[source] = @live.filter(entry => entry.source == source)
+  _ = @exclude(source, :gap)
+}
+
+pub fn Model.reconnect_source(edit self, source: Int) -> Bool {
+  had = @undoable.swap_remove(source) else return false
+  @excluded.retain(other => other != source)
+  @live.append(had.filter(entry => not (entry.until is some(time) and @now >= time)))
+  @set_silence_limit(source, @limits.get(source)?.length)
+  true
+}
 
 pub fn Model.reset_source(edit self, source: Int) {
+  @undoable.swap_remove(source)
   @received.retain(entry => entry.0 != source)
   @resends.retain(entry => entry.0 != source)
   _ = @exclude(source, :gap)
@@ -74,7 +94,7 @@ pub fn Model.advance_to(edit self, time: Int) -> List<Expiry> {
   for expiry in expiries {
     match expiry.cause {
       :lapse(quote) => @remove(expiry.source, quote.id)
-      :silence => @exclude_source(expiry.source)
+      :silence => { _ = @exclude(expiry.source, :gap) }
     }
   }
 

@@ -140,13 +140,15 @@ fn are_grouped(changes: [Change]) -> Bool {
     and groups.all(group => group.map(change => change.position).is_sorted())
 }
 
-fn Market.play_to_screen(edit self, has_time: Bool = false) {
+fn Market.play_to_screen(edit self, has_time: Bool = false, has_blips: Bool = false) {
   var screen = Map<(Int, Side, Int), Row>()
   var desk = Desk(@routes, @numbers.size), model = Model { routes: @routes }
   for _ in 0..80 {
     for _ in 0..@rarely(4, [0, 3, 20], 1) {
       if has_time { @step_in_time(edit desk, edit model) } else { @step(edit desk, edit model) }
     }
+
+    if has_blips and @rng.below(3) == 0 { @blip(edit desk, edit model) }
 
     changes = desk.take_changes()
     expect are_grouped(changes)
@@ -268,8 +270,12 @@ fn Market.step_in_time(edit self, edit desk: Desk, edit model: Model) {
     else => @step(edit desk, edit model)
   }
 
+  expect_same_standing(desk, model)
+}
+
+fn expect_same_standing(desk: Desk, model: Model) {
   expect desk.now() == model.now and desk.next_due() == model.next_due()
-  for source in 0..@numbers.size {
+  for source in 0..desk.source_count() {
     expect desk.is_excluded(source) == model.excluded.has(source)
   }
 }
@@ -296,4 +302,35 @@ test "one jump in time does the same as many steps" (seed: u32) {
   for source in 0..market.numbers.size {
     expect jumped.is_excluded(source) == stepped.is_excluded(source)
   }
+}
+
+// Disconnects a source, lets a few things happen, and then tries to reconnect it.
+fn Market.blip(edit self, edit desk: Desk, edit model: Model) {
+  source = @rng.below(@numbers.size)
+  desk.exclude_source(source)
+  model.exclude_source(source)
+  for _ in 0..@rng.below(5) {
+    match @rng.below(4) {
+      0 => {
+        @numbers[source] += @rarely(4, [0, 2], 1)
+        heartbeat = Message { source, number: u64(@numbers[source]), event: :heartbeat }
+        expect desk.receive(heartbeat) == model.receive(heartbeat)
+      }
+      1 => {
+        time = @time_near(model.now, 20)
+        expect desk.advance_to(time) == model.advance_to(time)
+      }
+      else => @step_in_time(edit desk, edit model)
+    }
+  }
+
+  for tried in [@rng.below(@numbers.size), source] {
+    expect desk.reconnect_source(tried) == model.reconnect_source(tried)
+    expect_same_standing(desk, model)
+  }
+}
+
+test "when lines keep dropping, the reconnects and the screen are the model's" (seed: u32) {
+  var market = Market(seed)
+  market.play_to_screen(has_time: true, has_blips: true)
 }
