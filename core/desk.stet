@@ -201,6 +201,13 @@ pub simd fn Desk.receive(edit self, message: Message) -> Outcome {
     }
   }
 
+  // After any new message but the next heartbeat, there's no disconnect left to undo.
+  claim if is_old or (is_next and message.event is :heartbeat) {
+    keeps_parked(old self, self, source)
+  } else {
+    not @can_reconnect(source)
+  }
+
   claim if not is_old { @sources[source].silent_since == @now() }
   claim differ_only_in(old self, self, source)
 
@@ -259,6 +266,16 @@ pub fn Desk.exclude_source(edit self, source: Int) {
   claim every id: u64 { @live_quote(source, id) is none }
   claim differ_only_in(old self, self, source)
 
+  // It can be undone if the source was in good standing, and otherwise it changes nothing.
+  claim if (old self).is_excluded(source) {
+    identical(self, old self)
+  } else {
+    @can_reconnect(source) and every id: u64 {
+      @parked_quote(source, id)?.quote == (old self).live_quote(source, id)
+        and @parked_quote(source, id)?.until == (old self).lapse_time(source, id)
+    }
+  }
+
   @sources[source].disconnect(edit @books)
 }
 
@@ -268,6 +285,7 @@ pub fn Desk.reset_source(edit self, source: Int) {
   require 0 <= source < @source_count()
   claim @is_excluded(source) and @sources[source].sequence.highest is none
   claim @sources[source].sequence.last_resend is none
+  claim not @can_reconnect(source)
   claim every id: u64 { @live_quote(source, id) is none }
   claim differ_only_in(old self, self, source)
 

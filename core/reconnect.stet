@@ -9,6 +9,18 @@ type Parked {
   lapses: Lapses,
 }
 
+// The source is excluded, and none of its numbers has been missed. The quotes are fit to go live.
+spec fn Parked.is_valid_for(self, source: Sequence) -> Bool {
+  source.is_excluded
+    and not @sequence.is_excluded
+    and @sequence.highest == source.highest
+    and @sequence.last_resend == source.last_resend
+    and all_have_tonnage(@quotes.contents())
+    and every id: u64 {
+      @lapses.time_of(id) is none or @quotes.contents().get(id) is not none
+    }
+}
+
 // Undoes `exclude_source`, and says whether it did. The source's quotes come back, apart from those
 // whose lapse times have come, and its silence counts from now.
 //
@@ -17,11 +29,38 @@ type Parked {
 // source's next message.
 pub fn Desk.reconnect_source(edit self, source: Int) -> Bool {
   require 0 <= source < @source_count()
+  claim result == (old self).can_reconnect(source)
+  claim result or identical(self, old self)
+  claim if result {
+    (old self).is_excluded(source)
+      and not @is_excluded(source)
+      and @sources[source].silent_since == @now()
+  }
+
+  // Each quote is back with its id and its lapse time, unless that has come.
+  claim if result {
+    every id: u64 {
+      back = if (old self).parked_quote(source, id) is some(had) {
+        if_firm(had, @now())
+      } else {
+        none
+      }
+
+      @live_quote(source, id) == back?.quote and @lapse_time(source, id) == back?.until
+    }
+  }
+
+  claim @sources[source].sequence.highest == old @sources[source].sequence.highest
+  claim @sources[source].sequence.last_resend == old @sources[source].sequence.last_resend
+  claim differ_only_in(old self, self, source)
 
   @sources[source].reconnect(edit @books, @time)
 }
 
 fn Source.reconnect(edit self, edit books: Books, now: Int) -> Bool {
+  proved require @is_valid() and books.includes(@quotes)
+  claim @is_valid() and keeps_others(old books, old @quotes, books, @quotes)
+
   var parked = @parked.take() else return false
   parked.drop_lapsed(now)
   swap_quotes(edit books, edit @quotes, take parked.quotes)
@@ -32,6 +71,9 @@ fn Source.reconnect(edit self, edit books: Books, now: Int) -> Bool {
 }
 
 fn Source.disconnect(edit self, edit books: Books) {
+  proved require @is_valid() and books.includes(@quotes)
+  claim @is_valid() and keeps_others(old books, old @quotes, books, @quotes)
+
   if @sequence.is_excluded { return }
 
   quotes = replace(edit @quotes, Quotes())
@@ -50,7 +92,25 @@ fn keep_up_with(edit parked: Box<Parked>?, message: Message) {
 }
 
 fn Parked.drop_lapsed(edit self, now: Int) {
+  claim identical(@sequence, old @sequence)
+  claim every id: u64 {
+    has_lapsed = (old @lapses).time_of(id) is some(until) and until <= now
+    @quotes.contents().get(id) == (if has_lapsed { none } else { (old @quotes).contents().get(id) })
+      and @lapses.time_of(id) == if has_lapsed { none } else { (old @lapses).time_of(id) }
+  }
+
   while @lapses.first() is some(lapse) and lapse.time <= now {
+    invariant every id: u64 {
+      if @lapses.time_of(id) == (old @lapses).time_of(id) {
+        @quotes.contents().get(id) == (old @quotes).contents().get(id)
+      } else {
+        @lapses.time_of(id) is none
+          and @quotes.contents().get(id) is none
+          and (old @lapses).time_of(id) is some(until)
+          and until <= now
+      }
+    }
+
     @lapses.remove(lapse.id)
     _ = @quotes.remove(lapse.id)
   }

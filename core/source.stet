@@ -19,7 +19,8 @@ spec fn Source.is_valid(self) -> Bool {
     and (every id: u64 {
       @lapses.time_of(id) is none or @quotes.contents().get(id) is not none
     })
-    and if @silence_limit is some(limit) { limit >= 1 }
+    and (if @silence_limit is some(limit) { limit >= 1 })
+    and if @parked is some(parked) { parked.is_valid_for(@sequence) }
 }
 
 inline fn Source.apply(edit self, edit books: Books, message: Message, now: Int) -> Outcome {
@@ -74,6 +75,7 @@ fn Source.exclude(edit self, edit books: Books, reason: Reason) -> Outcome {
     and @sequence.last_resend == old @sequence.last_resend
   claim @silence_limit == old @silence_limit and @silent_since == old @silent_since
   claim every id: u64 { @lapses.time_of(id) is none }
+  claim identical(@parked, old @parked)
 
   @sequence.exclude()
   @lapses = Lapses()

@@ -288,15 +288,36 @@ spec fn is_advanced(before: Source, after: Source, time: Int) -> Bool {
     }
 }
 
-// Its message numbers, its limit and the start of its silence are as they were.
+// Its message numbers, its limit, the start of its silence and what's parked are as they were.
 spec fn has_same_counts(before: Source, after: Source) -> Bool {
   after.sequence.highest == before.sequence.highest
     and after.sequence.last_resend == before.sequence.last_resend
     and after.silence_limit == before.silence_limit
     and after.silent_since == before.silent_since
+    and identical(after.parked, before.parked)
 }
 
 spec fn keeps_quote(before: Source, after: Source, id: u64) -> Bool {
   after.quotes.contents().get(id) == before.quotes.contents().get(id)
     and after.lapses.time_of(id) == before.lapses.time_of(id)
+}
+
+// The source has a disconnect that can be undone.
+pub spec fn Desk.can_reconnect(self, source: Int) -> Bool {
+  @sources.get(source) is some(found) and found.parked is not none
+}
+
+// The quote with this id that the source had at that disconnect, and its lapse time.
+pub spec fn Desk.parked_quote(self, source: Int, id: u64) -> TimedQuote? {
+  found = @sources.get(source) else return none
+  parked = found.parked else return none
+  quote = quote_in(parked.quotes, id) else return none
+  TimedQuote { quote, until: parked.lapses.time_of(id) }
+}
+
+// The source can be reconnected just if it could before, and with the same quotes.
+spec fn keeps_parked(before: Desk, after: Desk, source: Int) -> Bool {
+  after.can_reconnect(source) == before.can_reconnect(source) and every id: u64 {
+    after.parked_quote(source, id) == before.parked_quote(source, id)
+  }
 }

@@ -47,6 +47,13 @@ pub fn Desk.receive_timed(edit self, message: TimedMessage) -> Outcome {
     }
   }
 
+  // After any new message but the next heartbeat, there's no disconnect left to undo.
+  claim if is_old or (is_next and message.event is :heartbeat) {
+    keeps_parked(old self, self, source)
+  } else {
+    not @can_reconnect(source)
+  }
+
   claim differ_only_in(old self, self, source)
 
   event = plain_event(message.event, @time, @route_count())
