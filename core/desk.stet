@@ -4,7 +4,7 @@
 // `internal`. If one were `pub`, every program that imports the package would have to prove it all
 // again.
 
-part expiry, reconnect, source, terms, timed, proofs/desk, proofs/steps
+part expiry, reconnect, source, terms, timed, proofs/blips, proofs/desk, proofs/steps
 
 import masks
 import cpu/simd512

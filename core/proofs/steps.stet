@@ -29,6 +29,12 @@ spec fn have_same_sources(a: Desk, b: Desk) -> Bool {
   }
 }
 
+spec fn have_same_quotes(a: Desk, b: Desk) -> Bool {
+  a.sources.size == b.sources.size and every source in 0..a.sources.size {
+    every id: u64 { keeps_quote(a.sources[source], b.sources[source], id) }
+  }
+}
+
 spec fn have_same_ladders(a: Desk, b: Desk) -> Bool {
   a.books.size() == b.books.size()
     and every book in 0..a.books.size() { a.books.shown(book) == b.books.shown(book) }
@@ -85,7 +91,7 @@ proof fn order_is_unique(a: [Expiry], b: [Expiry]) {
 }
 
 proof fn quotes_decide_ladders(a: Desk, b: Desk) {
-  require have_same_sources(a, b) and a.books.size() == b.books.size()
+  require have_same_quotes(a, b) and a.books.size() == b.books.size()
   claim have_same_ladders(a, b)
 
   prove every book in 0..a.books.size() { a.books.shown(book) == b.books.shown(book) } by {
