@@ -30,8 +30,9 @@ That prints `route 7, bid row 0: 340000 t at 2410`. demo/main.stet is a longer s
 | `receive_all(messages)` | The same for a batch, and faster in a large market. |
 | `take_changes()` | Returns the rows that differ since the last call. `take_changes_into` reuses your list. |
 | `ladder(route, side)` | Returns the visible rows, best first. |
-| `is_excluded(source)` | Says whether the source has to resend. |
+| `is_excluded(source)` | Says whether the source is left out, until it resends or is reconnected. |
 | `exclude_source(source)` | For a disconnect. Excludes the source, and goes on ignoring repeats of what it has sent. |
+| `reconnect_source(source)` | Undoes a disconnect without a resend, and says whether it could. See Reconnecting, below. |
 | `reset_source(source)` | Only for a source that starts its numbers again. Excludes it, and forgets its message numbers. |
 
 Each source numbers its messages from 1. Prices are whole numbers within ±2,147,483,646, and a quote has up to 4,294,967,295 tonnes. A quote outside those limits, or for a route that the desk doesn't have, excludes its source as a gap would. So if you only follow some routes, pass the other quotes on as withdrawals of their ids, and leave them out of resends.
@@ -48,7 +49,7 @@ A snapshot bears the number of the last message that it includes. A resend count
 
 If the snapshot is older than a message that you've already passed on, it's `:stale`, so keep holding and fetch a newer one.
 
-A second resend with the same number is stale, whether the first was applied or refused. So a source that disconnects after a resend, with nothing sent since, needs a higher number to come back. So does one whose resend had a bad quote. A snapshot taken after its next message, even a heartbeat, will do.
+A second resend with the same number is stale, whether the first was applied or refused. So a source that disconnects after a resend, with nothing sent since, needs a higher number to resend again. So does one whose resend had a bad quote. A snapshot taken after its next message, even a heartbeat, will do.
 
 ## Lapses and silence
 The desk has a time, which is an Int in a unit of your choice. It starts at 0, and only you move it.
@@ -91,16 +92,46 @@ Messages and limits are dated by the desk's time, and not by your clock. So adva
 
 A quote goes as if withdrawn when the time reaches its `until`. One that arrives at or after that is treated like a quote for 0 tonnes, and isn't reported. You can mix timed and plain messages, even from one source. A quote that replaces another has only its own lapse time, so one that comes through `receive` never lapses.
 
-A source's silence counts from its latest message that wasn't stale, or from when its limit was last set, if that's later. When it reaches the limit, the source is excluded as by `exclude_source`, and its quotes that would have lapsed later aren't reported. A limit outlasts exclusions and resets.
+A source's silence counts from its latest message that wasn't stale, or from when its limit was last set or it was reconnected, if that's later. When it reaches the limit, the source is excluded until it resends, and its quotes that would have lapsed later aren't reported. A limit outlasts exclusions and resets.
 
 Reports come in order of time. At the same time, lapses come first, by source and then id, and then silences, by source. The rows that change come from `take_changes`, as usual.
+
+## Reconnecting
+If a line drops, and the source then carries on from where it stopped, you can undo the disconnect.
+
+```stet
+import freight/ladders { Desk, Message, Quote }
+
+fn main() {
+  var desk = Desk(routes: 300, sources: 2)
+  quote = Quote { id: 1, route: 7, side: :bid, price: 2410, tonnes: 170_000 }
+  outcome = desk.receive(Message { source: 0, number: 1, event: :quote(quote) })
+  if outcome is :excluded(reason) { Console.print("ask source 0 to resend: {reason}") }
+
+  // The line drops, and comes back.
+  desk.exclude_source(0)
+  if not desk.reconnect_source(0) { Console.print("ask source 0 to resend") }
+
+  for row in desk.ladder(7, :bid) { Console.print("{row.tonnes} t at {row.price}") }
+}
+```
+
+That prints `170000 t at 2410`.
+
+The source is in good standing at once, with the quotes that it had at the disconnect. Each keeps its id and its lapse time, and one whose lapse time the desk has reached stays gone and isn't reported. Reconnecting uses no message number, and the source's silence counts from then. So if you use times, advance to the present first.
+
+**Reconnect before you pass on the source's next message.** Until then its messages are ignored, as `:awaiting_resend`, and a source that has missed one has to resend. It has missed one if a quote or a withdrawal was ignored, a number was skipped or a resend was refused. Stale messages, and heartbeats that come in order, do no harm.
+
+`reconnect_source` also returns false for a source that's in good standing, was already excluded for another reason when you disconnected it, fell silent, or has since been reset. It then changes nothing. Disconnecting a source twice is the same as doing it once.
 
 ## How it works
 Each side of each route has one eight-row ladder, with the totals of all sources. A message edits it with vector shuffles that open or close a place. The deeper prices wait in a reserve, which has a cell for each of the hundred or so prices just behind the ladder, and keeps any others sorted. When a source resends, its own ladders are built, and a bitonic network merges each with that of the other sources.
 
 Each source's quotes are in a hash table. An ordinary quote takes about 15 bytes there, and a source with scattered ids or very large numbers takes about 26.
 
-A source's lapse times are kept beside its quotes, in a map by id and a sorted map by time. Each has one entry for a quote, however often it's extended. To find what's due next, the desk looks at each source's first lapse and its silence limit. So `next_due`, `advance_to` and each report take time in proportion to the number of sources. The code for all that is in core/.
+A source's lapse times are kept beside its quotes, in a map by id and a sorted map by time. Each has one entry for a quote, however often it's extended. To find what's due next, the desk looks at each source's first lapse and its silence limit. So `next_due`, `advance_to` and each report take time in proportion to the number of sources.
+
+A disconnect takes a source's quotes off the ladders, but keeps its table and its lapse times in memory for as long as it can be reconnected. A reconnect merges them back in as a resend would. With a million quotes at different prices on one route, that takes 0.8 s. The code for all that is in core/.
 
 ## Speed
 These times are from one core of a shared 2.1 GHz Xeon with AVX-512, and include taking the changes. They vary by about a fifth from run to run. With only AVX2, add about 5%.
@@ -137,14 +168,14 @@ These are from one core of a shared AMD EPYC, which is faster than that Xeon. be
 The second took from 9 to 16 s, as the machine's load varied. Most of the extra time goes to the two maps of lapse times. Sending a million quotes and letting them lapse one at a time takes 0.5 s.
 
 ## What's proved
-These hold for a desk of any size, after any series of calls. The claims are in core/desk.stet, core/timed.stet and core/expiry.stet, and the words that they use are defined in core/terms.stet.
+These hold for a desk of any size, after any series of calls. The claims are in core/desk.stet, core/timed.stet, core/expiry.stet and core/reconnect.stet, and the words that they use are defined in core/terms.stet.
 
 - **Ladders.** `ladder` returns the best prices of all live quotes, best first, each with the exact total of its tonnage. A quoted price is only left out if the ladder is full of better ones. So when a visible price goes, the next best takes its place.
 - **Live quotes.** A new desk has none. A message that's applied stores its quote, withdraws its id or replaces all its source's quotes, and changes no other quote. A quote for 0 tonnes is a withdrawal, and if a resend has an id twice, the later quote counts.
 - **Valid messages are applied.** `receive` applies a message exactly when its quotes are within the limits above, and it's either the next one from a source in good standing or a resend that isn't stale.
 - **Repeats.** A message is stale exactly when its number is no higher than the highest recorded for its source, and it isn't the first resend with that highest number. A stale message changes nothing, and any other has its number recorded. Between calls of `reset_source`, a message that has come before stays stale, and so does any other resend with the same number as an earlier resend.
 - **Snapshots.** The first resend with its source's latest number, if its quotes are within the limits, leaves that source in good standing with exactly those quotes, apart from any that count as withdrawals.
-- **Gaps.** A new message that isn't applied leaves its source excluded, as `exclude_source` and `reset_source` do. An excluded source has no quotes on any ladder or in reserve, and only a resend ends that. A message that's ignored while it waits changes no ladder.
+- **Gaps.** A new message that isn't applied leaves its source excluded, as `exclude_source` and `reset_source` do. An excluded source has no quotes on any ladder or in reserve, and only a resend ends that, or a reconnect as below. A message that's ignored while it waits changes no ladder.
 - **Changes.** `take_changes` lists exactly the rows that differ from what was last reported, each once and with what it shows now. So a screen that starts empty and applies them all matches the ladders. `take_changes_into` does the same, and keeps what the list already had. Neither changes a ladder or a quote.
 - **Batches.** `receive_all` returns the same outcomes as `receive` on each message in turn, and leaves the desk the same.
 - **Timed messages.** `receive_timed` follows the same rules for which messages are applied, which are stale and who is excluded. Each quote that it stores has just its own lapse time, and one that arrives at or after that time is a withdrawal. A quote that `receive` stores has no lapse time.
@@ -152,6 +183,8 @@ These hold for a desk of any size, after any series of calls. The claims are in 
 - **Silence.** A source in good standing has been silent for less than its limit, and an advance excludes just those that reach it. Only `set_silence_limit` changes a limit, and only `advance_to` changes the time.
 - **Reports.** `advance_to` returns exactly the lapses and silences that fall due, each once and in the order above. `next_due` is the earliest time at which there is one.
 - **Jumps and steps.** Advancing in any number of steps gives the same reports in the same order as one jump, and the same quotes, ladders and exclusions. That claim is in core/proofs/steps.stet.
+- **Reconnects.** `reconnect_source` says yes exactly when the source was in good standing as you disconnected it, and since then it has had no reconnect, no reset and no new message but heartbeats in order. It's then in good standing with just the quotes and lapse times that it had, less those that have lapsed. Its message numbers are unchanged, and its silence counts from then. A no changes nothing, and neither answer changes another source.
+- **A reconnect does no harm.** Disconnecting a source in good standing and reconnecting it straight away leaves every ladder, quote and lapse time as it was. If you `receive` its messages in between and it can still be reconnected, all of those are as they'd be had it never been disconnected. Those two claims are in core/proofs/blips.stet.
 
 Those rest on claims about each part, which are proved too: the shuffles, the merge network, the reserve and the hash table.
 
@@ -164,7 +197,7 @@ The proofs are about calls that return, so they don't rule out a panic. They tak
 - That changes come grouped by ladder, with the best row first.
 - That `receive_all_timed` does the same as `receive_timed` on each message.
 
-Random sessions are compared with a plain sort of all live quotes (tests/model.tests), on tiny desks and on one of 16,385 routes. Some have lapses and silences too, and test/lapsing.stet lets a million quotes lapse within ten seconds. test/full_size.stet plays two million messages over 500 routes, and over one very deep route. test/busy_desk.stet checks that a million messages of each feed above give the changes that they did before the package was tuned. test/importer.sh runs the examples above in a new program, and checks that it doesn't have to prove the package again. Otherwise, speed and memory are only measured by hand.
+Random sessions are compared with a plain sort of all live quotes (tests/model.tests), on tiny desks and on one of 16,385 routes. Some have lapses, silences and reconnects too. test/lapsing.stet lets a million quotes lapse within ten seconds, and test/reconnecting.stet reconnects a source that has a million. test/full_size.stet plays two million messages over 500 routes, and over one very deep route. test/busy_desk.stet checks that a million messages of each feed above give the changes that they did before the package was tuned. test/importer.sh runs the examples above in a new program, and checks that it doesn't have to prove the package again. Otherwise, speed and memory are only measured by hand.
 
 ## What's checked at run time
 Totals are 64-bit, and one that overflowed would panic and not wrap. Passing a source that the desk doesn't have panics, and so does asking for the ladder of an unknown route, or setting a silence limit below 1. `receive_all` and `receive_all_timed` check all their messages' sources before they apply any.

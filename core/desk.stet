@@ -72,7 +72,7 @@ pub fn Desk.route_count(self) -> Size { @books.size() / 2 }
 
 pub fn Desk.source_count(self) -> Size { @sources.size }
 
-// Says whether the source's quotes are being left out until it resends everything.
+// Says whether the source's quotes are being left out until it resends or is reconnected.
 pub fn Desk.is_excluded(self, source: Int) -> Bool {
   require 0 <= source < @source_count()
 
