@@ -168,25 +168,28 @@ These are from one core of a shared AMD EPYC, which is faster than that Xeon. be
 The second took from 9 to 16 s, as the machine's load varied. Most of the extra time goes to the two maps of lapse times. Sending a million quotes and letting them lapse one at a time takes 0.5 s.
 
 ## What's proved
-These hold for a desk of any size, after any series of calls. The claims are in core/desk.stet, core/timed.stet, core/expiry.stet and core/reconnect.stet, and the words that they use are defined in core/terms.stet.
+These hold for a desk of any size, after any series of calls. A source is in good standing when it isn't excluded, and a message is new when it isn't stale.
 
 - **Ladders.** `ladder` returns the best prices of all live quotes, best first, each with the exact total of its tonnage. A quoted price is only left out if the ladder is full of better ones. So when a visible price goes, the next best takes its place.
 - **Live quotes.** A new desk has none. A message that's applied stores its quote, withdraws its id or replaces all its source's quotes, and changes no other quote. A quote for 0 tonnes is a withdrawal, and if a resend has an id twice, the later quote counts.
 - **Valid messages are applied.** `receive` applies a message exactly when its quotes are within the limits above, and it's either the next one from a source in good standing or a resend that isn't stale.
 - **Repeats.** A message is stale exactly when its number is no higher than the highest recorded for its source, and it isn't the first resend with that highest number. A stale message changes nothing, and any other has its number recorded. Between calls of `reset_source`, a message that has come before stays stale, and so does any other resend with the same number as an earlier resend.
-- **Snapshots.** The first resend with its source's latest number, if its quotes are within the limits, leaves that source in good standing with exactly those quotes, apart from any that count as withdrawals.
-- **Gaps.** A new message that isn't applied leaves its source excluded, as `exclude_source` and `reset_source` do. An excluded source has no quotes on any ladder or in reserve, and only a resend ends that, or a reconnect as below. A message that's ignored while it waits changes no ladder.
+- **Snapshots.** The first resend with its source's latest number is applied, if its quotes are within the limits. The source is then in good standing with exactly those quotes, apart from any that count as withdrawals.
+- **Gaps.** A new message that isn't applied, such as a quote that skips a number, leaves its source excluded. So do `exclude_source` and `reset_source`. An excluded source has no quotes on any ladder or in reserve, and only a resend or a reconnect ends that. A message that's ignored while it waits changes no ladder.
 - **Changes.** `take_changes` lists exactly the rows that differ from what was last reported, each once and with what it shows now. So a screen that starts empty and applies them all matches the ladders. `take_changes_into` does the same, and keeps what the list already had. Neither changes a ladder or a quote.
 - **Batches.** `receive_all` returns the same outcomes as `receive` on each message in turn, and leaves the desk the same.
 - **Timed messages.** `receive_timed` follows the same rules for which messages are applied, which are stale and who is excluded. Each quote that it stores has just its own lapse time, and one that arrives at or after that time is a withdrawal. A quote that `receive` stores has no lapse time.
 - **Lapses.** No live quote has reached its lapse time, so none counts on a ladder then. An advance only removes a quote if its lapse time has come or its source has fallen silent. It uses no message number.
 - **Silence.** A source in good standing has been silent for less than its limit, and an advance excludes just those that reach it. Only `set_silence_limit` changes a limit, and only `advance_to` changes the time.
 - **Reports.** `advance_to` returns exactly the lapses and silences that fall due, each once and in the order above. `next_due` is the earliest time at which there is one.
-- **Jumps and steps.** Advancing in any number of steps gives the same reports in the same order as one jump, and the same quotes, ladders and exclusions. That claim is in core/proofs/steps.stet.
-- **Reconnects.** `reconnect_source` says yes exactly when the source was in good standing as you disconnected it, and since then it has had no reconnect, no reset and no new message but heartbeats in order. It's then in good standing with just the quotes and lapse times that it had, less those that have lapsed. Its message numbers are unchanged, and its silence counts from then. A no changes nothing, and neither answer changes another source.
-- **A reconnect does no harm.** Disconnecting a source in good standing and reconnecting it straight away leaves every ladder, quote and lapse time as it was. If you `receive` its messages in between and it can still be reconnected, all of those are as they'd be had it never been disconnected. Those two claims are in core/proofs/blips.stet.
+- **Jumps and steps.** With no other calls between, advancing in any number of steps gives the same reports in the same order as one jump, and the same quotes, ladders and exclusions.
+- **When a reconnect works.** `reconnect_source` says yes exactly when you disconnected a source in good standing, and nothing since has ended the chance. A reset or an earlier reconnect ends it, and so does any new message other than the next heartbeat. A no changes nothing, and neither answer changes another source.
+- **What comes back.** After a yes, the source is in good standing with just the quotes and lapse times that it had, less those that have lapsed. The reconnect uses no message number, and the source's silence counts from then.
+- **Undoing a disconnect.** Disconnecting a source in good standing and reconnecting it straight away leaves every ladder, quote and lapse time as it was. If all you do in between is `receive` that source's messages, a yes leaves them as if it had never been disconnected.
 
-Those rest on claims about each part, which are proved too: the shuffles, the merge network, the reserve and the hash table.
+All of these go by the messages that you pass on. The desk only learns of a lost message when a later number arrives. So a yes from `reconnect_source` doesn't mean that nothing was lost while the line was down, and until the source's next message, the ladders may show a quote that it has withdrawn.
+
+The claims are in core/desk.stet, core/timed.stet, core/expiry.stet, core/reconnect.stet, core/proofs/steps.stet and core/proofs/blips.stet, and core/terms.stet defines the words that they use. They rest on claims about each part, which are proved too: the shuffles, the merge network, the reserve and the hash table.
 
 The proofs are about calls that return, so they don't rule out a panic. They take the number of rows and the limits on a quote from the package's own constants, and they assume the claims of Stet's Map and SortedMap.
 
