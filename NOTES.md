@@ -32,7 +32,7 @@
 - A source whose first message isn't number 1 or a resend is excluded.
 - A resend with one bad quote is refused whole, and its source is excluded.
 - A late message doesn't close a gap, so a caller whose network reorders messages has to put them in order first.
-- Messages carry no session number. The caller recognizes a restart, resets the source and drops what it sent earlier.
+- Messages carry no session number. The caller learns of a restart from the feed itself, resets the source rather than reconnect it, and drops what it sent earlier.
 - There's no limit on how far a number may jump. A reset is the way out of a corrupt one.
 - Bids and offers are never matched, so a route's best bid may be above its best offer.
 - Changes come grouped by ladder, with the best row first.

@@ -37,7 +37,9 @@ That prints `route 7, bid row 0: 340000 t at 2410`. demo/main.stet is a longer s
 
 Each source numbers its messages from 1. Prices are whole numbers within ±2,147,483,646, and a quote has up to 4,294,967,295 tonnes. A quote outside those limits, or for a route that the desk doesn't have, excludes its source as a gap would. So if you only follow some routes, pass the other quotes on as withdrawals of their ids, and leave them out of resends.
 
-The desk can't tell a restart from a repeat. Until you call `reset_source`, a restarted source's messages are `:stale` and its old quotes stay on the ladders. After that call, pass on nothing that it sent before the restart, since those messages would count as new. One message with too high a number also makes the later ones stale, resends included, and `reset_source` is the way out.
+**The desk can't tell that a source has restarted,** since it goes by message numbers alone. The source's old quotes stay on the ladders, and its new messages are `:stale` only until their numbers catch up with the old ones. Then they're applied, so the ladders mix dead quotes with new ones, and no outcome shows it. So learn of a restart from the feed itself, as from a new login or session id, and call `reset_source`. Don't reconnect such a source, even if the restart looked like a dropped line. After the reset, pass on nothing that it sent before the restart, since those messages would count as new.
+
+One message with too high a number also makes the later ones stale, resends included, and `reset_source` is the way out.
 
 ## Recovering from a snapshot
 A snapshot bears the number of the last message that it includes. A resend counts if its number is above the highest seen from its source, or if it's the first resend with that highest number. So to recover while the feed runs on:
@@ -97,7 +99,7 @@ A source's silence counts from its latest message that wasn't stale, or from whe
 Reports come in order of time. At the same time, lapses come first, by source and then id, and then silences, by source. The rows that change come from `take_changes`, as usual.
 
 ## Reconnecting
-If a line drops, and the source then carries on from where it stopped, you can undo the disconnect.
+If a line drops, and the source then carries on from where it stopped, you can undo the disconnect. `reconnect_source` can't tell whether the source restarted instead, so rule that out first.
 
 ```stet
 import freight/ladders { Desk, Message, Quote }

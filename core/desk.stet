@@ -281,6 +281,7 @@ pub fn Desk.exclude_source(edit self, source: Int) {
 
 // Call this when a source starts its numbers again. Its quotes are left out until it resends
 // everything. Its next message counts as new whatever its number, so drop any that it sent earlier.
+// No outcome reveals a restart, so you have to learn of it from the feed itself.
 pub fn Desk.reset_source(edit self, source: Int) {
   require 0 <= source < @source_count()
   claim @is_excluded(source) and @sources[source].sequence.highest is none
