@@ -1,7 +1,7 @@
 # Notes
 
 ## Open questions about the spec
-- Should a source be reconnected if it missed a message while it was disconnected? The ticket that added reconnecting names only a reset and an applied resend as ending the chance. But rule 4 outranks it: the old quotes might include one that the source has since withdrawn, and no later message would show that. So reconnecting says no after a skipped number, an ignored quote or withdrawal, or a refused resend. Stale messages and heartbeats that come in order lose nothing, so it still says yes after those.
+None.
 
 ## Rules that must always hold
 1. A ladder shows the best prices of all live quotes, best first, just as a plain sort would.
@@ -46,9 +46,9 @@
 - Only a quote that lapsed is reported. One that arrived too late isn't, nor is one whose source fell silent before its lapse time.
 - The next thing is due at exactly the earliest time to which advancing would report something.
 - Advancing and asking what's due don't take time in proportion to the quotes that stay live. Memory follows the number of quotes that are live or kept for a reconnect, and not how often they're extended.
-- A source can be reconnected if it was in good standing when the caller disconnected it, and since then it hasn't been reset, had a resend applied or missed a message. There's no limit on how long that may take. Otherwise reconnecting says no, and changes nothing.
+- A source can be reconnected if it was in good standing when the caller disconnected it, and since then it hasn't been reset, had a resend applied or missed a message. Stale messages and heartbeats in order don't stop it. There's no limit on how long that may take. Otherwise reconnecting says no, and changes nothing.
 - Disconnecting a source that's already excluded, for any reason, changes nothing.
 - A reconnect uses no message number, and brings each quote back with its id and lapse time. One whose lapse time the desk has reached stays gone, and is never reported.
 - Until it's reconnected, a disconnected source is like any other excluded one. A program that never reconnects builds unchanged, gets the same answers and is as fast as before.
-- A program that was written before there were times builds unchanged and gets the same answers, in at most a tenth more time and memory. So the types that it uses get no new field or case, which would break its patterns.
+- A program that was written before there were times builds unchanged and gets the same answers, in at most a tenth more time and memory, not counting quotes that are kept for a reconnect. So the types that it uses get no new field or case, which would break its patterns.
 - Tests are enough for panics and hangs.
