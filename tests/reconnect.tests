@@ -56,15 +56,72 @@ test "a quote keeps its lapse time, and stays gone unreported if that has come" 
   expect desk.advance_to(100) == [lapse(100, 0, bid_a)]
 }
 
-test "silence counts from a reconnect, and a source that fell silent can't be reconnected" {
+test "a line that keeps dropping doesn't hide a dead source" {
+  var desk = Desk(1, 2)
+  desk.set_silence_limit(0, 30)
+  expect send(edit desk, 0, 1, :quote(bid_a)) == :applied and desk.advance_to(29) == []
+  desk.exclude_source(0)
+  expect desk.reconnect_source(0) and shows(desk, [bid_a]) and desk.next_due() == 30
+
+  expect desk.advance_to(58) == [silence(30, 0)]
+  desk.exclude_source(0)
+  expect not desk.reconnect_source(0) and shows(desk, [])
+}
+
+test "silence runs on during a disconnect, and a heartbeat in order ends it" {
+  var desk = Desk(1, 2)
+  desk.set_silence_limit(0, 30)
+  expect send(edit desk, 0, 1, :quote(bid_a)) == :applied and desk.advance_to(20) == []
+  desk.exclude_source(0)
+  expect desk.next_due() is none and desk.advance_to(30) == [] and not desk.reconnect_source(0)
+  expect send(edit desk, 0, 1, :heartbeat) == :stale and not desk.reconnect_source(0)
+
+  expect desk.advance_to(40) == [] and send(edit desk, 0, 2, :heartbeat) == :awaiting_resend
+  expect desk.advance_to(69) == []
+  expect desk.reconnect_source(0) and shows(desk, [bid_a]) and desk.next_due() == 70
+}
+
+test "setting or removing the limit lets a source that was silent too long be reconnected" {
+  var desk = Desk(1, 2)
+  desk.set_silence_limit(0, 30)
+  expect send(edit desk, 0, 1, :quote(bid_a)) == :applied
+  desk.exclude_source(0)
+  expect desk.advance_to(100) == [] and not desk.reconnect_source(0)
+  desk.set_silence_limit(0, 30)
+  expect desk.advance_to(110) == [] and desk.reconnect_source(0) and desk.next_due() == 130
+
+  desk.exclude_source(0)
+  expect desk.advance_to(500) == [] and not desk.reconnect_source(0)
+  desk.set_silence_limit(0, none)
+  expect desk.reconnect_source(0) and shows(desk, [bid_a]) and desk.next_due() is none
+}
+
+test "a limit that would run out past the largest time never stops a reconnect" {
+  var desk = Desk(1, 2)
+  expect desk.advance_to(1000) == []
+  desk.set_silence_limit(0, Int.max_value())
+  expect send(edit desk, 0, 1, :quote(bid_a)) == :applied
+  desk.exclude_source(0)
+  expect desk.advance_to(Int.max_value()) == []
+  expect desk.reconnect_source(0) and shows(desk, [bid_a]) and desk.next_due() is none
+}
+
+test "a source whose limit ran out while it was disconnected stays excluded" {
   var desk = Desk(1, 2)
   desk.set_silence_limit(0, 30)
   expect send(edit desk, 0, 1, :quote(bid_a)) == :applied and desk.advance_to(20) == []
   desk.exclude_source(0)
   expect desk.advance_to(200) == []
-  expect desk.reconnect_source(0) and shows(desk, [bid_a]) and desk.next_due() == 230
+  expect not desk.reconnect_source(0) and shows(desk, []) and desk.next_due() is none
+}
 
-  expect desk.advance_to(230) == [silence(230, 0)] and not desk.reconnect_source(0)
+test "a source that fell silent can't be reconnected, even without its limit" {
+  var desk = Desk(1, 2)
+  desk.set_silence_limit(0, 30)
+  expect send(edit desk, 0, 1, :quote(bid_a)) == :applied
+  expect desk.advance_to(30) == [silence(30, 0)]
+  desk.set_silence_limit(0, each(some(30), none))
+  expect not desk.reconnect_source(0)
   desk.exclude_source(0)
   expect not desk.reconnect_source(0) and desk.is_excluded(0) and shows(desk, [])
 }
