@@ -36,6 +36,14 @@ pub type Desk { books: Books, sources: List<Source>, time: Int = 0 }
   claim @sources.all(source => not source.falls_silent_by(@time))
   claim every pub method except [advance_to] { @time == old @time }
   claim every pub method except [set_silence_limit] { keeps_limits(old self, self) }
+  // Nothing but a message or a setting of its limit restarts a source's silence.
+  claim every pub method except [
+    receive,
+    receive_all,
+    receive_timed,
+    receive_all_timed,
+    set_silence_limit,
+  ] { keeps_silences(old self, self) }
   // Only taking the changes alters what a screen is taken to have.
   claim every pub method except [take_changes, take_changes_into] {
     @books.reported == old @books.reported

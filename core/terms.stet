@@ -201,6 +201,12 @@ spec fn keeps_limits(before: Desk, after: Desk) -> Bool {
   }
 }
 
+spec fn keeps_silences(before: Desk, after: Desk) -> Bool {
+  after.sources.size == before.sources.size and every source in 0..after.sources.size {
+    after.sources[source].silent_since == before.sources[source].silent_since
+  }
+}
+
 // Says whether the event replaces or withdraws any quote that has this id.
 pub spec fn affects(event: Event, id: u64) -> Bool {
   match event {

@@ -67,10 +67,10 @@ pub fn Model.exclude_source(edit self, source: Int) {
 }
 
 pub fn Model.reconnect_source(edit self, source: Int) -> Bool {
+  if @silent_at(source) is some(time) and @now >= time { return false }
   had = @undoable.swap_remove(source) else return false
   @excluded.retain(other => other != source)
   @live.append(had.filter(entry => not (entry.until is some(time) and @now >= time)))
-  @set_silence_limit(source, @limits.get(source)?.length)
   true
 }
 
@@ -120,9 +120,14 @@ fn Model.lapse_of(self, entry: Live) -> Expiry? {
 
 fn Model.silence_of(self, source: Int) -> Expiry? {
   if @excluded.has(source) { return none }
+  Expiry { time: try @silent_at(source), source, cause: :silence }
+}
+
+// When the source's silence reaches its limit, whether or not it's excluded.
+fn Model.silent_at(self, source: Int) -> Int? {
   limit = try @limits.get(source)
   start = max(limit.set_at, @heard_at.get(source) else limit.set_at)
-  Expiry { time: try start.checked_add(limit.length), source, cause: :silence }
+  start.checked_add(limit.length)
 }
 
 fn Model.put_all(edit self, source: Int, quotes: [Quote], untils: [Int?]) -> Outcome {

@@ -38,6 +38,34 @@ pub fn reconnect_hides_no_loss(desk: Desk, source: Int, messages: [Message]) -> 
   proof_only(not is_back or show_the_same(dropped, steady))
 }
 
+// What can happen to a source's line while it sends nothing.
+pub type Blip = disconnect | reconnect | advance(Int)
+
+// However often its line drops and comes back, a source that sends nothing for as long as its limit
+// has no quote on any ladder.
+pub fn blips_hide_no_silence(desk: Desk, source: Int, blips: [Blip]) -> ProofOnly<Bool> {
+  require 0 <= source < desk.source_count()
+  claim result
+
+  var later = copy desk
+  for blip in blips {
+    invariant keeps_limits(desk, later) and keeps_silences(desk, later)
+
+    match blip {
+      :disconnect => later.exclude_source(source)
+      :reconnect => { _ = later.reconnect_source(source) }
+      :advance(time) => { _ = later.advance_to(time) }
+    }
+  }
+
+  spec start = desk.sources[source]
+  proof_only(
+    if start.silence_limit is some(limit) and later.now() - start.silent_since >= limit {
+      every id: u64 { later.live_quote(source, id) is none }
+    }
+  )
+}
+
 spec fn show_the_same(a: Desk, b: Desk) -> Bool {
   have_same_quotes(a, b) and have_same_ladders(a, b) and every source in 0..a.sources.size {
     identical(a.sources[source].sequence, b.sources[source].sequence)
