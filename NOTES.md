@@ -16,6 +16,7 @@ None.
 10. With no other calls between, advancing in one jump or in many steps gives the same reports in the same order, and the same ladders and exclusions.
 11. Disconnecting a source in good standing and reconnecting it, with no call between, leaves every ladder, quote and lapse time as it was.
 12. Reconnecting one source changes no other source's quotes or standing.
+13. No quote is shown once its source has been silent for its limit, however often it's disconnected and reconnected.
 
 ## Other rules
 - A ladder has eight rows.
@@ -40,13 +41,13 @@ None.
 - A lapse is like a withdrawal, whether the quote is visible or in reserve. It uses no message number and excludes nobody.
 - A quote that replaces another has only its own lapse time: earlier, later or none.
 - A source has no silence limit at first. A limit outlasts exclusions and resets, and one below 1 panics.
-- Silence counts from the source's latest message that wasn't stale, its latest reconnect or the latest setting of its limit, whichever came last. A setting to the same value counts too.
-- A source that reaches its limit is excluded until it resends, and can't be reconnected. One that's already excluded doesn't fall silent, and a limit that would run out past the largest time never does.
+- Silence counts from the source's latest message that wasn't stale or the latest setting of its limit, whichever came last. Both count while it's disconnected, and so does a setting to the same value. A reconnect doesn't.
+- A source that reaches its limit in good standing is excluded until it resends, and can't be reconnected. One that's already excluded doesn't fall silent, and a limit that would run out past the largest time never does.
 - An advance reports in order of when things fell due. At the same time, lapses come first, by source and then id, and then silences, by source.
 - Only a quote that lapsed is reported. One that arrived too late isn't, nor is one whose source fell silent before its lapse time.
 - The next thing is due at exactly the earliest time to which advancing would report something.
 - Advancing and asking what's due don't take time in proportion to the quotes that stay live. Memory follows the number of quotes that are live or kept for a reconnect, and not how often they're extended.
-- A source can be reconnected if it was in good standing when the caller disconnected it, and since then it hasn't been reset, had a resend applied or missed a message. Stale messages and heartbeats in order don't stop it. There's no limit on how long that may take. Otherwise reconnecting says no, and changes nothing.
+- A source can be reconnected if it was in good standing when the caller disconnected it, and since then it hasn't been reset, had a resend applied or missed a message. Stale messages and heartbeats in order don't stop it. Its silence has to be short of its limit too, and without a limit there's no deadline. Otherwise reconnecting says no, and changes nothing. So after a no for silence, a heartbeat in order, or setting or removing the limit, can still lead to a yes.
 - Disconnecting a source that's already excluded, for any reason, changes nothing.
 - A reconnect uses no message number, and brings each quote back with its id and lapse time. One whose lapse time the desk has reached stays gone, and is never reported.
 - Until it's reconnected, a disconnected source is like any other excluded one. A program that never reconnects builds unchanged, gets the same answers and is as fast as before.

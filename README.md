@@ -94,7 +94,7 @@ Messages and limits are dated by the desk's time, and not by your clock. So adva
 
 A quote goes as if withdrawn when the time reaches its `until`. One that arrives at or after that is treated like a quote for 0 tonnes, and isn't reported. You can mix timed and plain messages, even from one source. A quote that replaces another has only its own lapse time, so one that comes through `receive` never lapses.
 
-A source's silence counts from its latest message that wasn't stale, or from when its limit was last set or it was reconnected, if that's later. When it reaches the limit, the source is excluded until it resends, and its quotes that would have lapsed later aren't reported. A limit outlasts exclusions and resets.
+A source's silence counts from its latest message that wasn't stale, or from when its limit was last set, if that's later. When it reaches the limit, a source in good standing is excluded until it resends, and its quotes that would have lapsed later aren't reported. A limit outlasts exclusions and resets.
 
 Reports come in order of time. At the same time, lapses come first, by source and then id, and then silences, by source. The rows that change come from `take_changes`, as usual.
 
@@ -120,11 +120,13 @@ fn main() {
 
 That prints `170000 t at 2410`.
 
-The source is in good standing at once, with the quotes that it had at the disconnect. Each keeps its id and its lapse time, and one whose lapse time the desk has reached stays gone and isn't reported. Reconnecting uses no message number, and the source's silence counts from then. So if you use times, advance to the present first.
+The source is in good standing at once, with the quotes that it had at the disconnect. Each keeps its id and its lapse time, and one whose lapse time the desk has reached stays gone and isn't reported. Reconnecting uses no message number.
+
+The source's silence runs on through a disconnect and a reconnect, so if you use times, advance to the present first. A disconnected source is never reported as silent, but reconnecting says no while its silence is at or past its limit. A heartbeat in order, or setting or removing the limit, can still lead to a yes. Without a limit, there's no deadline.
 
 **Reconnect before you pass on the source's next message.** Until then its messages are ignored, as `:awaiting_resend`, and a source that has missed one has to resend. It has missed one if a quote or a withdrawal was ignored, a number was skipped or a resend was refused. Stale messages, and heartbeats that come in order, do no harm.
 
-`reconnect_source` also returns false for a source that's in good standing, was already excluded for another reason when you disconnected it, fell silent, or has since been reset. It then changes nothing. Disconnecting a source twice is the same as doing it once.
+`reconnect_source` also returns false for a source that's in good standing, was already excluded for another reason when you disconnected it, was reported as silent, or has since been reset. A no changes nothing. Disconnecting a source twice is the same as doing it once.
 
 ## How it works
 Each side of each route has one eight-row ladder, with the totals of all sources. A message edits it with vector shuffles that open or close a place. The deeper prices wait in a reserve, which has a cell for each of the hundred or so prices just behind the ladder, and keeps any others sorted. When a source resends, its own ladders are built, and a bitonic network merges each with that of the other sources.
@@ -182,11 +184,11 @@ These hold for a desk of any size, after any series of calls. A source is in goo
 - **Batches.** `receive_all` returns the same outcomes as `receive` on each message in turn, and leaves the desk the same.
 - **Timed messages.** `receive_timed` follows the same rules for which messages are applied, which are stale and who is excluded. Each quote that it stores has just its own lapse time, and one that arrives at or after that time is a withdrawal. A quote that `receive` stores has no lapse time.
 - **Lapses.** No live quote has reached its lapse time, so none counts on a ladder then. An advance only removes a quote if its lapse time has come or its source has fallen silent. It uses no message number.
-- **Silence.** A source in good standing has been silent for less than its limit, and an advance excludes just those that reach it. Only `set_silence_limit` changes a limit, and only `advance_to` changes the time.
+- **Silence.** A source in good standing has been silent for less than its limit, and an advance excludes just those that reach it. Only `set_silence_limit` changes a limit, only that or a new message restarts a silence, and only `advance_to` changes the time. So a source that has been silent for its limit has no live quote, however often it's disconnected and reconnected.
 - **Reports.** `advance_to` returns exactly the lapses and silences that fall due, each once and in the order above. `next_due` is the earliest time at which there is one.
 - **Jumps and steps.** With no other calls between, advancing in any number of steps gives the same reports in the same order as one jump, and the same quotes, ladders and exclusions.
-- **When a reconnect works.** `reconnect_source` says yes exactly when you disconnected a source in good standing, and nothing since has ended the chance. A reset or an earlier reconnect ends it, and so does any new message other than the next heartbeat. A no changes nothing, and neither answer changes another source.
-- **What comes back.** After a yes, the source is in good standing with just the quotes and lapse times that it had, less those that have lapsed. The reconnect uses no message number, and the source's silence counts from then.
+- **When a reconnect works.** `reconnect_source` says yes exactly when you disconnected a source in good standing, nothing since has ended the chance, and its silence is short of any limit that it has. A reset or an earlier yes ends the chance, and so does any new message other than the next heartbeat. A no changes nothing, and neither answer changes another source.
+- **What comes back.** After a yes, the source is in good standing with just the quotes and lapse times that it had, less those that have lapsed. The reconnect uses no message number.
 - **Undoing a disconnect.** Disconnecting a source in good standing and reconnecting it straight away leaves every ladder, quote and lapse time as it was. If all you do in between is `receive` that source's messages, a yes leaves them as if it had never been disconnected.
 
 All of these go by the messages that you pass on. The desk only learns of a lost message when a later number arrives. So a yes from `reconnect_source` doesn't mean that nothing was lost while the line was down, and until the source's next message, the ladders may show a quote that it has withdrawn.

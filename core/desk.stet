@@ -213,7 +213,7 @@ pub simd fn Desk.receive(edit self, message: Message) -> Outcome {
   claim if is_old or (is_next and message.event is :heartbeat) {
     keeps_parked(old self, self, source)
   } else {
-    not @can_reconnect(source)
+    not @is_parked(source)
   }
 
   claim if not is_old { @sources[source].silent_since == @now() }
@@ -294,7 +294,7 @@ pub fn Desk.reset_source(edit self, source: Int) {
   require 0 <= source < @source_count()
   claim @is_excluded(source) and @sources[source].sequence.highest is none
   claim @sources[source].sequence.last_resend is none
-  claim not @can_reconnect(source)
+  claim not @is_parked(source)
   claim every id: u64 { @live_quote(source, id) is none }
   claim differ_only_in(old self, self, source)
 

@@ -88,7 +88,7 @@ fn Desk.first_due(self) -> Due? {
       first = first_of(first, Due { time: lapse.time, source: index, is_silence: false })
     }
 
-    if source.silence_time() is some(time) {
+    if not source.sequence.is_excluded and source.silence_time() is some(time) {
       first = first_of(first, Due { time, source: index, is_silence: true })
     }
   }
@@ -142,7 +142,5 @@ fn Source.lapse_first(edit self, edit books: Books) -> Quote {
   Quote { id: lapse.id, route: placed.book / 2, side, price, tonnes: placed.tonnes }
 }
 
-// When the source will fall silent if it sends nothing, unless that's past the largest time.
-inline fn Source.silence_time(self) -> Int? {
-  if @sequence.is_excluded { none } else { @silent_since.checked_add(try @silence_limit) }
-}
+// When the source's silence reaches its limit, unless that's past the largest time.
+inline fn Source.silence_time(self) -> Int? { @silent_since.checked_add(try @silence_limit) }

@@ -22,7 +22,7 @@ spec fn Parked.is_valid_for(self, source: Sequence) -> Bool {
 }
 
 // Undoes `exclude_source`, and says whether it did. The source's quotes come back, apart from those
-// whose lapse times have come, and its silence counts from now.
+// whose lapse times have come. Its silence runs on, and has to be short of its limit.
 //
 // The source must have been in good standing at the disconnect. A reset since then leaves nothing
 // to undo, and so does any new message but the next heartbeat. So call this before you pass on the
@@ -31,11 +31,7 @@ pub fn Desk.reconnect_source(edit self, source: Int) -> Bool {
   require 0 <= source < @source_count()
   claim result == (old self).can_reconnect(source)
   claim result or identical(self, old self)
-  claim if result {
-    (old self).is_excluded(source)
-      and not @is_excluded(source)
-      and @sources[source].silent_since == @now()
-  }
+  claim if result { (old self).is_excluded(source) and not @is_excluded(source) }
 
   // Each quote is back with its id and its lapse time, unless that has come.
   claim if result {
@@ -61,12 +57,12 @@ fn Source.reconnect(edit self, edit books: Books, now: Int) -> Bool {
   proved require @is_valid() and books.includes(@quotes)
   claim @is_valid() and keeps_others(old books, old @quotes, books, @quotes)
 
+  if @silence_time() is some(time) and time <= now { return false }
   var parked = @parked.take() else return false
   parked.drop_lapsed(now)
   swap_quotes(edit books, edit @quotes, take parked.quotes)
   @lapses = take parked.lapses
   @sequence = parked.sequence
-  @silent_since = now
   true
 }
 

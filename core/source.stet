@@ -7,8 +7,8 @@ type Source {
   quotes: Quotes,
   lapses: Lapses = Lapses(),
   silence_limit: Int? = none,
-  silent_since: Int = 0,  // The time of its latest new message, reconnect or setting of its limit.
-  // It has this just while it can be reconnected.
+  silent_since: Int = 0,  // The time of its latest new message or setting of its limit.
+  // It has this just while there's a disconnect to undo.
   parked: Box<Parked>? = none,
 }
 

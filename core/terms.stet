@@ -192,7 +192,11 @@ spec fn Source.lapses_by(self, id: u64, time: Int) -> Bool {
 
 // The source is in good standing, and by that time its silence has reached its limit.
 spec fn Source.falls_silent_by(self, time: Int) -> Bool {
-  not @sequence.is_excluded and @silence_limit is some(limit) and time - @silent_since >= limit
+  not @sequence.is_excluded and @reaches_limit_by(time)
+}
+
+spec fn Source.reaches_limit_by(self, time: Int) -> Bool {
+  @silence_limit is some(limit) and time - @silent_since >= limit
 }
 
 spec fn keeps_limits(before: Desk, after: Desk) -> Bool {
@@ -308,8 +312,13 @@ spec fn keeps_quote(before: Source, after: Source, id: u64) -> Bool {
     and after.lapses.time_of(id) == before.lapses.time_of(id)
 }
 
-// The source has a disconnect that can be undone.
+// The source has a disconnect to undo, and its silence is short of its limit.
 pub spec fn Desk.can_reconnect(self, source: Int) -> Bool {
+  @is_parked(source) and not @sources[source].reaches_limit_by(@time)
+}
+
+// The source has a disconnect to undo, though its silence may stand in the way for now.
+pub spec fn Desk.is_parked(self, source: Int) -> Bool {
   @sources.get(source) is some(found) and found.parked is not none
 }
 
@@ -321,9 +330,9 @@ pub spec fn Desk.parked_quote(self, source: Int, id: u64) -> TimedQuote? {
   TimedQuote { quote, until: parked.lapses.time_of(id) }
 }
 
-// The source can be reconnected just if it could before, and with the same quotes.
+// The source has a disconnect to undo just if it had before, and with the same quotes.
 spec fn keeps_parked(before: Desk, after: Desk, source: Int) -> Bool {
-  after.can_reconnect(source) == before.can_reconnect(source) and every id: u64 {
+  after.is_parked(source) == before.is_parked(source) and every id: u64 {
     after.parked_quote(source, id) == before.parked_quote(source, id)
   }
 }

@@ -51,7 +51,7 @@ pub fn Desk.receive_timed(edit self, message: TimedMessage) -> Outcome {
   claim if is_old or (is_next and message.event is :heartbeat) {
     keeps_parked(old self, self, source)
   } else {
-    not @can_reconnect(source)
+    not @is_parked(source)
   }
 
   claim differ_only_in(old self, self, source)
