@@ -49,7 +49,7 @@ None.
 - Advancing and asking what's due don't take time in proportion to the quotes that stay live. Memory follows the number of quotes that are live or kept for a reconnect, and not how often they're extended.
 - A source can be reconnected if it was in good standing when the caller disconnected it, and since then it hasn't been reset, had a resend applied or missed a message. Stale messages and heartbeats in order don't stop it. Its silence has to be short of its limit too, and without a limit there's no deadline. Otherwise reconnecting says no, and changes nothing. So after a no for silence, a heartbeat in order, or setting or removing the limit, can still lead to a yes.
 - Disconnecting a source that's already excluded, for any reason, changes nothing.
-- A reconnect uses no message number, and brings each quote back with its id and lapse time. One whose lapse time the desk has reached stays gone, and is never reported.
+- A reconnect uses no message number, and brings each quote back with its id and lapse time. One whose lapse time the desk has reached stays gone, and is never reported. From then it no longer counts as kept for a reconnect.
 - Until it's reconnected, a disconnected source is like any other excluded one. A program that never reconnects builds unchanged, gets the same answers and is as fast as before.
 - A program that was written before there were times builds unchanged and gets the same answers, in at most a tenth more time and memory, not counting quotes that are kept for a reconnect. So the types that it uses get no new field or case, which would break its patterns.
 - Tests are enough for panics and hangs.

@@ -135,7 +135,7 @@ Each source's quotes are in a hash table. An ordinary quote takes about 15 bytes
 
 A source's lapse times are kept beside its quotes, in a map by id and a sorted map by time. Each has one entry for a quote, however often it's extended. To find what's due next, the desk looks at each source's first lapse and its silence limit. So `next_due`, `advance_to` and each report take time in proportion to the number of sources.
 
-A disconnect takes a source's quotes off the ladders, but keeps its table and its lapse times in memory for as long as it can be reconnected. A reconnect merges them back in as a resend would. With a million quotes at different prices on one route, that takes 0.8 s. The code for all that is in core/.
+A disconnect takes a source's quotes off the ladders, but keeps its table and its lapse times in memory for as long as there's a disconnect to undo. An advance drops those that lapse meanwhile, and a reconnect merges the rest back in as a resend would. With a million quotes at different prices on one route, that takes 0.8 s. The code for all that is in core/.
 
 ## Speed
 These times are from one core of a shared 2.1 GHz Xeon with AVX-512, and include taking the changes. They vary by about a fifth from run to run. With only AVX2, add about 5%.

@@ -34,6 +34,10 @@ pub type Desk { books: Books, sources: List<Source>, time: Int = 0 }
   // No live quote has reached its lapse time, and no source in good standing its silence limit.
   claim @sources.all(source => every id: u64 { not source.lapses_by(id, @time) })
   claim @sources.all(source => not source.falls_silent_by(@time))
+  // Nothing is kept for a reconnect that couldn't come back.
+  claim @sources.all(source => every id: u64 {
+    not (source.parked_quote(id)?.until is some(until) and until <= @time)
+  })
   claim every pub method except [advance_to] { @time == old @time }
   claim every pub method except [set_silence_limit] { keeps_limits(old self, self) }
   // Nothing but a message or a setting of its limit restarts a source's silence.

@@ -71,6 +71,7 @@ pub fn Desk.advance_to(edit self, time: Int) -> List<Expiry> {
     expiries.push(@expire(due))
   }
 
+  if time > @time { @drop_lapsed_parked(time) }
   @time = max(@time, time)
   expiries
 }

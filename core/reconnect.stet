@@ -59,7 +59,6 @@ fn Source.reconnect(edit self, edit books: Books, now: Int) -> Bool {
 
   if @silence_time() is some(time) and time <= now { return false }
   var parked = @parked.take() else return false
-  parked.drop_lapsed(now)
   swap_quotes(edit books, edit @quotes, take parked.quotes)
   @lapses = take parked.lapses
   @sequence = parked.sequence
@@ -84,6 +83,20 @@ fn keep_up_with(edit parked: Box<Parked>?, message: Message) {
   edit kept = parked else return
   if message.event is not :heartbeat or kept.sequence.admit(message.number, false) != :apply {
     parked = none
+  }
+}
+
+// Parked quotes lapse unreported, since they're on no ladder.
+fn Desk.drop_lapsed_parked(edit self, now: Int) {
+  claim identical(self, Desk { ..old self, sources: @sources })
+  claim @sources.size == old @sources.size
+  claim every at in 0..@sources.size { is_parked_advanced((old @sources)[at], @sources[at], now) }
+
+  for index in 0..@sources.size {
+    invariant every at in 0..index { is_parked_advanced((old @sources)[at], @sources[at], now) }
+    invariant every at in index..@sources.size { identical(@sources[at], (old @sources)[at]) }
+
+    if edit @sources[index].parked is some(parked) { parked.drop_lapsed(now) }
   }
 }
 

@@ -285,9 +285,10 @@ pub spec fn are_in_order(expiries: [Expiry]) -> Bool {
 }
 
 // What becomes of a source by that time. It's only excluded if its silence reaches its limit, and
-// otherwise it loses just the quotes whose lapse times have come.
+// otherwise it loses just the quotes whose lapse times have come, whether they're live or parked.
 spec fn is_advanced(before: Source, after: Source, time: Int) -> Bool {
   has_same_counts(before, after)
+    and keeps_firm_parked(before, after, time)
     and after.sequence.is_excluded == (before.sequence.is_excluded or before.falls_silent_by(time))
     and every id: u64 {
       if before.falls_silent_by(time) or before.lapses_by(id, time) {
@@ -298,13 +299,20 @@ spec fn is_advanced(before: Source, after: Source, time: Int) -> Bool {
     }
 }
 
-// Its message numbers, its limit, the start of its silence and what's parked are as they were.
+// Its message numbers, its limit, the start of its silence and any disconnect to undo remain.
 spec fn has_same_counts(before: Source, after: Source) -> Bool {
   after.sequence.highest == before.sequence.highest
     and after.sequence.last_resend == before.sequence.last_resend
     and after.silence_limit == before.silence_limit
     and after.silent_since == before.silent_since
-    and identical(after.parked, before.parked)
+    and (after.parked is none) == (before.parked is none)
+}
+
+spec fn keeps_firm_parked(before: Source, after: Source, time: Int) -> Bool {
+  every id: u64 {
+    after.parked_quote(id)
+      == if before.parked_quote(id) is some(had) { if_firm(had, time) } else { none }
+  }
 }
 
 spec fn keeps_quote(before: Source, after: Source, id: u64) -> Bool {
@@ -322,10 +330,13 @@ pub spec fn Desk.is_parked(self, source: Int) -> Bool {
   @sources.get(source) is some(found) and found.parked is not none
 }
 
-// The quote with this id that the source had at that disconnect, and its lapse time.
+// The quote with this id that's kept from that disconnect, and its lapse time.
 pub spec fn Desk.parked_quote(self, source: Int, id: u64) -> TimedQuote? {
-  found = @sources.get(source) else return none
-  parked = found.parked else return none
+  if @sources.get(source) is some(found) { found.parked_quote(id) } else { none }
+}
+
+spec fn Source.parked_quote(self, id: u64) -> TimedQuote? {
+  parked = @parked else return none
   quote = quote_in(parked.quotes, id) else return none
   TimedQuote { quote, until: parked.lapses.time_of(id) }
 }

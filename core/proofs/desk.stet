@@ -114,12 +114,20 @@ spec fn has_nothing_before(source: Source, index: Int, first: Due?) -> Bool {
 // Only things that are due by that time have happened to the source, though maybe not all of them.
 spec fn is_partly_advanced(before: Source, after: Source, time: Int) -> Bool {
   has_same_counts(before, after)
+    and identical(after.parked, before.parked)
     and (after.sequence.is_excluded == before.sequence.is_excluded or before.falls_silent_by(time))
     and every id: u64 {
       keeps_quote(before, after, id)
         or (after.quotes.contents().get(id) is none
           and (before.falls_silent_by(time) or before.lapses_by(id, time)))
     }
+}
+
+// All that has happened to the source is that its parked quotes have lapsed, up to that time.
+spec fn is_parked_advanced(before: Source, after: Source, time: Int) -> Bool {
+  identical(after, Source { ..before, parked: after.parked })
+    and has_same_counts(before, after)
+    and keeps_firm_parked(before, after, time)
 }
 
 proof fn same_quote_is_stored(plain: [Quote], resent: [TimedQuote], id: u64, now: Int) {

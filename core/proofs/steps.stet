@@ -25,7 +25,10 @@ spec fn have_same_sources(a: Desk, b: Desk) -> Bool {
   a.sources.size == b.sources.size and every source in 0..a.sources.size {
     a.sources[source].sequence.is_excluded == b.sources[source].sequence.is_excluded
       and has_same_counts(a.sources[source], b.sources[source])
-      and every id: u64 { keeps_quote(a.sources[source], b.sources[source], id) }
+      and every id: u64 {
+        keeps_quote(a.sources[source], b.sources[source], id)
+          and a.parked_quote(source, id) == b.parked_quote(source, id)
+      }
   }
 }
 
