@@ -17,6 +17,8 @@ None.
 11. Disconnecting a source in good standing and reconnecting it, with no call between, leaves every ladder, quote and lapse time as it was.
 12. Reconnecting one source changes no other source's quotes or standing.
 13. No quote is shown once its source has been silent for its limit, however often it's disconnected and reconnected.
+14. Memory follows the quotes that are live or kept for a reconnect, and not the most that there ever were.
+15. Giving memory back changes no answer.
 
 ## Other rules
 - A ladder has eight rows.
@@ -46,7 +48,8 @@ None.
 - An advance reports in order of when things fell due. At the same time, lapses come first, by source and then id, and then silences, by source.
 - Only a quote that lapsed is reported. One that arrived too late isn't, nor is one whose source fell silent before its lapse time.
 - The next thing is due at exactly the earliest time to which advancing would report something.
-- Advancing and asking what's due don't take time in proportion to the quotes that stay live. Memory follows the number of quotes that are live or kept for a reconnect, and not how often they're extended.
+- Advancing and asking what's due don't take time in proportion to the quotes that stay live.
+- Memory comes back however the quotes went, with no resend or other call, and extending a quote takes no more. A source whose quotes keep swelling and shrinking doesn't become slow.
 - A source can be reconnected if it was in good standing when the caller disconnected it, and since then it hasn't been reset, had a resend applied or missed a message. Stale messages and heartbeats in order don't stop it. Its silence has to be short of its limit too, and without a limit there's no deadline. Otherwise reconnecting says no, and changes nothing. So after a no for silence, a heartbeat in order, or setting or removing the limit, can still lead to a yes.
 - Disconnecting a source that's already excluded, for any reason, changes nothing.
 - A reconnect uses no message number, and brings each quote back with its id and lapse time. One whose lapse time the desk has reached stays gone, and is never reported. From then it no longer counts as kept for a reconnect.

@@ -9,6 +9,9 @@ import ./ladder { Ladder, SortKey, vacant }
 import ./quotes { Quotes }
 import ./slots { Placement }
 
+// After a report on more books than this, the room for their snapshots is given back.
+const many_snapshots = 4096
+
 // What a book's ladder was just before its first edit since the last report.
 type Snapshot { book: Size, top: Ladder }
 
@@ -304,6 +307,6 @@ pub inline fn Books.report(edit self, visit: fn(Size, Ladder, u32)) {
     visit(snapshot.book, book.top, book.top.rows_unlike(snapshot.top))
   }
 
-  @snapshots.clear()
+  if @snapshots.size > many_snapshots { @snapshots = [] } else { @snapshots.clear() }
   @reported = proof_only(@books.map(book => book.top))
 }

@@ -1,13 +1,17 @@
 // When one source's quotes lapse, by id and in order of time.
 
 import sorted { SortedMap }
+import ./peak { Peak }
+
+// This many lapse times take some 20 KB, which isn't worth giving back.
+const few_lapses = 256
 
 pub data Lapse { time: Int, id: u64 }
 
 // It takes just one word while no quote has a lapse time.
 pub type Lapses { index: Box<Index>? = none }
 
-type Index { by_id: Map<u64, Int>, by_time: SortedMap<(Int, u64), ()> }
+type Index { by_id: Map<u64, Int>, by_time: SortedMap<(Int, u64), ()>, peak: Peak = Peak() }
   claim @by_time.is_valid()
   claim every id, time in @by_id { @by_time.has((time, id)) }
   claim every entry in @by_time.entries() { @by_id.get(entry.key.1) == entry.key.0 }
@@ -70,5 +74,10 @@ fn Index.put(edit self, id: u64, time: Int) {
 }
 
 fn Index.remove(edit self, id: u64) {
-  if @by_id.swap_remove(id) is some(time) { _ = @by_time.remove((time, id)) }
+  time = @by_id.swap_remove(id) else return
+  _ = @by_time.remove((time, id))
+  if @peak.should_shrink(@by_id.size, few_lapses) {
+    @by_time = copy @by_time  // It has no `shrink_to_fit`, but a copy has no spare room.
+    @by_id.shrink_to_fit()
+  }
 }

@@ -55,9 +55,22 @@ pub inline fn Quotes.remove(edit self, id: u64) -> Placement? {
   claim result == (old self).contents().get(id)
   claim is_updated((old self).contents(), @contents(), id, none)
 
-  match edit self {
+  removed = match edit self {
     :narrow(table) => table.remove(id)
     :wide(table) => table.remove(id)
+  }
+
+  if removed is not none { @trim() }
+  removed
+}
+
+// Gives back memory, if there's far more room than the quotes need.
+pub inline fn Quotes.trim(edit self) {
+  claim every id: u64 { @contents().get(id) == (old self).contents().get(id) }
+
+  match edit self {
+    :narrow(table) => table.trim()
+    :wide(table) => table.trim()
   }
 }
 

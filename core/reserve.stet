@@ -89,6 +89,8 @@ internal inline fn Reserve.pop_best(edit self, last_shown: i32) -> Level? {
   if edit @cells is some(cells) and first_used(cells, from) is some(at) {
     best = Level { key: SortKey(@first_key + at), tonnes: cells[at] }
     cells[at] = 0
+  } else if @rest is none {
+    @cells = none  // The ladder is no longer full, so there's nothing to keep behind it.
   }
 
   if @rest is none { best } else { @pop_best_with_rest(best) }
@@ -172,7 +174,7 @@ fn Reserve.subtract_elsewhere(edit self, key: SortKey, tonnes: Int) {
 
   edit rest = @rest else panic("only what was added is subtracted")
   rest.subtract(key, owed)
-  if rest.is_empty() { @rest = none }
+  if rest.is_empty() { @rest = none } else { rest.trim() }
 }
 
 // Finishes `pop_best`, given the level that it took from the window.
@@ -192,7 +194,7 @@ fn Reserve.pop_best_with_rest(edit self, from_window: Level?) -> Level? {
 fn Reserve.pop_rest_up_to(edit self, limit: Int) -> Level? {
   edit rest = @rest else return none
   best = rest.pop_up_to(limit)
-  if rest.is_empty() { @rest = none }
+  if rest.is_empty() { @rest = none } else { rest.trim() }
   best
 }
 

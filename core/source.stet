@@ -161,6 +161,7 @@ simd fn table_of(resent: [Quote], route_count: Size) -> Quotes fails Reason {
     _ = if placed.tonnes == 0 { quotes.remove(quote.id) } else { quotes.put(quote.id, placed) }
   }
 
+  quotes.trim()  // Repeated ids and withdrawals haven't used their room.
   quotes
 }
 

@@ -5,8 +5,12 @@
 
 import sorted { SortedMap }
 import ./ladder { SortKey }
+import ./peak { Peak }
 
 const max_near = 256
+
+// This many levels take a few hundred bytes, which aren't worth giving back.
+const few_levels = 32
 
 pub data Level { key: SortKey, tonnes: Int }
 
@@ -14,6 +18,7 @@ pub type SparseLevels {
   keys: List<SortKey> = [],  // The best is last, where it's cheapest to add and remove.
   totals: List<Int> = [],    // The tonnage at each of those keys.
   far: Box<SortedMap<SortKey, Int>>? = none,
+  peak: Peak = Peak(),
 }
   claim @keys.size == @totals.size and @totals.all(total => total > 0)
   claim every j in 0..@keys.size {
@@ -51,6 +56,14 @@ pub fn SparseLevels.is_empty(self) -> Bool {
   }
 
   @keys.is_empty() and @far is none
+}
+
+// Call this after taking tonnage away. It gives back memory if most of the levels have gone.
+pub inline fn SparseLevels.trim(edit self) {
+  claim every key: SortKey { @total_at(key) == (old self).total_at(key) }
+
+  // A copy has no spare room.
+  if @peak.should_shrink(@keys.size + (@far?.size else 0), few_levels) { self = copy self }
 }
 
 internal simd fn SparseLevels.add(edit self, key: SortKey, tonnes: Int) {

@@ -8,6 +8,7 @@ part proofs/table
 
 import masks
 import ./contents { Contents, is_step, is_updated }
+import ./peak { Peak }
 import ./slots { Placement, Slot, Stem, narrow_ids, tag_bits }
 
 // A group has a tag for each slot and then a count, which together fill a cache line.
@@ -24,6 +25,9 @@ const countless: u16 = 0xffff
 // A new table has this many quotes in each group, on average. Above the second, many would spill.
 const roomy_load = 22
 const crowded_load = 25
+
+// A table for this many quotes takes a few kilobytes, which aren't worth giving back.
+const few_quotes = 256
 
 // An id prefers a slot in one run of this many, which can be loaded without waiting for the tags.
 const home_size = 8
@@ -46,6 +50,7 @@ pub type Table<S: Slot> {
   origin: u64 = 0,  // Ids are counted from here, so that large ones may still have small stems.
   filled: Int = 0,
   spilled: Map<u64, Placement> = Map(),
+  peak: Peak,
   // The plain map that all of this stands for.
   pub readonly contents: ProofOnly<Contents> = proof_only(SpecMap()),
 }
@@ -80,7 +85,7 @@ pub fn Table.new(count: Size) -> Table<S> {
   claim every id: u64 { result.contents.get(id) is none }
 
   empty = Group { tags: [free; lanes], slots: [S.blank(); lanes] }
-  Table { groups: List.filled(count / roomy_load + 1, empty) }
+  Table { groups: List.filled(count / roomy_load + 1, empty), peak: Peak(count) }
 }
 
 pub fn Table.size(self) -> Size {
@@ -160,6 +165,13 @@ pub inline fn Table.remove(edit self, id: u64) -> Placement? {
   }
 
   if group.tags[spill_lane] == 0 { none } else { @remove_spilled(id) }
+}
+
+// Moves the quotes to a smaller table, if most of this one's room is no longer used.
+pub inline fn Table.trim(edit self) {
+  claim every id: u64 { @contents.get(id) == (old @contents).get(id) }
+
+  if @peak.should_shrink(@size(), few_quotes) { self = rebuilt<S, S>(self, @size() + @size() / 4) }
 }
 
 // How far a pass over a table's quotes has got. It takes the groups first, and then what spilled.
