@@ -51,6 +51,7 @@ pub type Table<S: Slot> {
   filled: Int = 0,
   spilled: Map<u64, Placement> = Map(),
   peak: Peak,
+  former_room: Size = 0,  // The most room that it had before it was last resized.
   // The plain map that all of this stands for.
   pub readonly contents: ProofOnly<Contents> = proof_only(SpecMap()),
 }
@@ -147,7 +148,11 @@ pub simd fn Table.put(edit self, id: u64, placed: Placement) -> Placement? {
     @origin = id -% narrow_ids / 2
   }
 
-  if @filled > crowded_load * @groups.size { self = rebuilt<S, S>(self, @size() + @size() / 4) }
+  // It grows in small steps to save memory, but goes faster back to a size that it has had.
+  if @filled > crowded_load * @groups.size {
+    @resize(max(@size() + @size() / 4, min(2 * @size(), @former_room)))
+  }
+
   @insert(id, placed)
   replaced
 }
@@ -171,7 +176,15 @@ pub inline fn Table.remove(edit self, id: u64) -> Placement? {
 pub inline fn Table.trim(edit self) {
   claim every id: u64 { @contents.get(id) == (old @contents).get(id) }
 
-  if @peak.should_shrink(@size(), few_quotes) { self = rebuilt<S, S>(self, @size() + @size() / 4) }
+  if @peak.should_shrink(@size(), few_quotes) { @resize(@size() + @size() / 4) }
+}
+
+fn Table.resize(edit self, count: Size) {
+  claim every id: u64 { @contents.get(id) == (old @contents).get(id) }
+
+  most_room = max(@former_room, @room())
+  self = rebuilt<S, S>(self, count)
+  @former_room = most_room
 }
 
 // How far a pass over a table's quotes has got. It takes the groups first, and then what spilled.
