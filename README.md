@@ -101,6 +101,16 @@ Reports come in order of time. At the same time, lapses come first, by source an
 ## Reconnecting
 If a line drops, and the source then carries on from where it stopped, you can undo the disconnect. `reconnect_source` can't tell whether the source restarted instead, so rule that out first.
 
+**A yes doesn't mean that nothing was lost while the line was down.** The desk only learns of a lost message when a later number arrives. Until then, a reconnected source's old quotes are on the ladders, even one that it has since withdrawn. These steps never put such a quote on the screen:
+
+1. When the line drops, call `exclude_source`, and take the changes.
+2. When it comes back, don't reconnect yet. Wait for the source's first message on the new line.
+3. Call `reconnect_source`, and pass that message on straight away. Don't take the changes or read a ladder in between. If anything was lost, the message excludes the source for a gap.
+4. A `:stale` message shows nothing about what was lost. So after one, call `exclude_source` again, and go back to waiting.
+5. Only now take the changes.
+
+If your feed replays what you missed, wait for all of that in step 2, and pass it all on in step 3. Step 4 is then only for when all of it was stale.
+
 ```stet
 import freight/ladders { Desk, Message, Quote }
 
@@ -109,22 +119,39 @@ fn main() {
   quote = Quote { id: 1, route: 7, side: :bid, price: 2410, tonnes: 170_000 }
   outcome = desk.receive(Message { source: 0, number: 1, event: :quote(quote) })
   if outcome is :excluded(reason) { Console.print("ask source 0 to resend: {reason}") }
+  redraw(edit desk)
 
-  // The line drops, and comes back.
+  // The line drops. Message 2, which withdraws that quote, is lost.
   desk.exclude_source(0)
-  if not desk.reconnect_source(0) { Console.print("ask source 0 to resend") }
+  redraw(edit desk)
 
-  for row in desk.ladder(7, :bid) { Console.print("{row.tonnes} t at {row.price}") }
+  // The line is back, and its first message has arrived. Only now reconnect.
+  first = Message { source: 0, number: 3, event: :heartbeat }
+  _ = desk.reconnect_source(0)  // After a no, the outcome says what to do too.
+  match desk.receive(first) {
+    :applied => Console.print("source 0 is back")
+    :stale => desk.exclude_source(0)  // Try again with its next message.
+    :excluded(_) | :awaiting_resend => Console.print("ask source 0 to resend")
+  }
+
+  redraw(edit desk)
+}
+
+fn redraw(edit desk: Desk) {
+  for change in desk.take_changes() {
+    shown = if change.row is some(row) { "{row.tonnes} t at {row.price}" } else { "empty" }
+    Console.print("row {change.position}: {shown}")
+  }
 }
 ```
 
-That prints `170000 t at 2410`.
+That prints `row 0: 170000 t at 2410`, `row 0: empty` and `ask source 0 to resend`, and the withdrawn quote never returns. Had nothing been lost, the first message would have been number 2, and the quote would be back.
 
-The source is in good standing at once, with the quotes that it had at the disconnect. Each keeps its id and its lapse time, and one whose lapse time the desk has reached stays gone and isn't reported. Reconnecting uses no message number.
+After a yes, the source is in good standing at once, with the quotes that it had at the disconnect. Each keeps its id and its lapse time, and one whose lapse time the desk has reached stays gone and isn't reported. Reconnecting uses no message number.
 
 The source's silence runs on through a disconnect and a reconnect, so if you use times, advance to the present first. A disconnected source is never reported as silent, but reconnecting says no while its silence is at or past its limit. A heartbeat in order, or setting or removing the limit, can still lead to a yes. Without a limit, there's no deadline.
 
-**Reconnect before you pass on the source's next message.** Until then its messages are ignored, as `:awaiting_resend`, and a source that has missed one has to resend. It has missed one if a quote or a withdrawal was ignored, a number was skipped or a resend was refused. Stale messages, and heartbeats that come in order, do no harm.
+**Reconnect before you pass that first message on.** Until then the source's messages are ignored, as `:awaiting_resend`, and a source that has missed one has to resend. It has missed one if a quote or a withdrawal was ignored, a number was skipped or a resend was refused. Stale messages, and heartbeats that come in order, do no harm.
 
 `reconnect_source` also returns false for a source that's in good standing, was already excluded for another reason when you disconnected it, was reported as silent, or has since been reset. A no changes nothing. Disconnecting a source twice is the same as doing it once.
 
@@ -191,7 +218,7 @@ These hold for a desk of any size, after any series of calls. A source is in goo
 - **What comes back.** After a yes, the source is in good standing with just the quotes and lapse times that it had, less those that have lapsed. The reconnect uses no message number.
 - **Undoing a disconnect.** Disconnecting a source in good standing and reconnecting it straight away leaves every ladder, quote and lapse time as it was. If all you do in between is `receive` that source's messages, a yes leaves them as if it had never been disconnected.
 
-All of these go by the messages that you pass on. The desk only learns of a lost message when a later number arrives. So a yes from `reconnect_source` doesn't mean that nothing was lost while the line was down, and until the source's next message, the ladders may show a quote that it has withdrawn.
+All of these go by the messages that you pass on. They say nothing of a restart, or of a lost message that no later number has revealed yet.
 
 The claims are in core/desk.stet, core/timed.stet, core/expiry.stet, core/reconnect.stet, core/proofs/steps.stet and core/proofs/blips.stet, and core/terms.stet defines the words that they use. They rest on claims about each part, which are proved too: the shuffles, the merge network, the reserve and the hash table.
 
@@ -202,6 +229,7 @@ The proofs are about calls that return, so they don't rule out a panic. They tak
 - That a ladder has eight rows, and that the limits on a quote are the numbers above.
 - Which reason and which quote `:excluded` names, when a quote is out of range.
 - That changes come grouped by ladder, with the best row first.
+- That the steps under Reconnecting keep a withdrawn quote off the screen.
 - That `receive_all_timed` does the same as `receive_timed` on each message.
 
 Random sessions are compared with a plain sort of all live quotes (tests/model.tests), on tiny desks and on one of 16,385 routes. Some have lapses, silences and reconnects too. test/lapsing.stet lets a million quotes lapse within ten seconds, and test/reconnecting.stet reconnects a source that has a million. test/full_size.stet plays two million messages over 500 routes, and over one very deep route. test/busy_desk.stet checks that a million messages of each feed above give the changes that they did before the package was tuned. test/importer.sh runs the examples above in a new program, and checks that it doesn't have to prove the package again. Otherwise, speed and memory are only measured by hand.

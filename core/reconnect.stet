@@ -25,8 +25,8 @@ spec fn Parked.is_valid_for(self, source: Sequence) -> Bool {
 // whose lapse times have come. Its silence runs on, and has to be short of its limit.
 //
 // The source must have been in good standing at the disconnect. A reset since then leaves nothing
-// to undo, and so does any new message but the next heartbeat. So call this before you pass on the
-// source's next message.
+// to undo, and so does any new message but the next heartbeat. So call this just before you pass on
+// the source's next message. Only that can reveal a loss, so don't take the changes in between.
 pub fn Desk.reconnect_source(edit self, source: Int) -> Bool {
   require 0 <= source < @source_count()
   claim result == (old self).can_reconnect(source)

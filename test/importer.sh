@@ -32,4 +32,6 @@ try_example() {
 try_example 1 "route 7, bid row 0: 340000 t at 2410"
 try_example 2 "at 45, quote 1 lapsed
 at 60, ask source 0 to resend"
-try_example 3 "170000 t at 2410"
+try_example 3 "row 0: 170000 t at 2410
+row 0: empty
+ask source 0 to resend"
