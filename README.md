@@ -51,6 +51,8 @@ A snapshot bears the number of the last message that it includes. A resend count
 
 If the snapshot is older than a message that you've already passed on, it's `:stale`, so keep holding and fetch a newer one.
 
+**The desk can't tell when a snapshot was sent.** One that you pass on after a disconnect counts like any other, so it puts the source back in good standing and shows its quotes while the line is still down. So when a source disconnects, drop any snapshot that was already on its way. Once the line is back, reconnect the source or fetch a new one.
+
 A second resend with the same number is stale, whether the first was applied or refused. So a source that disconnects after a resend, with nothing sent since, needs a higher number to resend again. So does one whose resend had a bad quote. A snapshot taken after its next message, even a heartbeat, will do.
 
 ## Lapses and silence
@@ -103,7 +105,7 @@ If a line drops, and the source then carries on from where it stopped, you can u
 
 **A yes doesn't mean that nothing was lost while the line was down.** The desk only learns of a lost message when a later number arrives. Until then, a reconnected source's old quotes are on the ladders, even one that it has since withdrawn. These steps never put such a quote on the screen:
 
-1. When the line drops, call `exclude_source`, and take the changes.
+1. When the line drops, call `exclude_source`, and take the changes. Drop any snapshot that was already on its way.
 2. When it comes back, don't reconnect yet. Wait for the source's first message on the new line.
 3. Call `reconnect_source`, and pass that message on straight away. Don't take the changes or read a ladder in between. If anything was lost, the message excludes the source for a gap.
 4. A `:stale` message shows nothing about what was lost. So after one, call `exclude_source` again, and go back to waiting.
@@ -218,7 +220,7 @@ These hold for a desk of any size, after any series of calls. A source is in goo
 - **What comes back.** After a yes, the source is in good standing with just the quotes and lapse times that it had, less those that have lapsed. The reconnect uses no message number.
 - **Undoing a disconnect.** Disconnecting a source in good standing and reconnecting it straight away leaves every ladder, quote and lapse time as it was. If all you do in between is `receive` that source's messages, a yes leaves them as if it had never been disconnected.
 
-All of these go by the messages that you pass on. They say nothing of a restart, or of a lost message that no later number has revealed yet.
+All of these go by the messages that you pass on. They say nothing of a restart, of when a snapshot was sent, or of a lost message that no later number has revealed yet.
 
 The claims are in core/desk.stet, core/timed.stet, core/expiry.stet, core/reconnect.stet, core/proofs/steps.stet and core/proofs/blips.stet, and core/terms.stet defines the words that they use. They rest on claims about each part, which are proved too: the shuffles, the merge network, the reserve and the hash table.
 

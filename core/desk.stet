@@ -269,6 +269,7 @@ inline fn Desk.check_sources(self, messages: [Message]) {
 
 // Call this when a source disconnects. Its quotes are left out until it resends everything or is
 // reconnected, and the messages that it has already sent are still stale if they come again.
+// Drop any snapshot that was already on its way, since that would bring the source back.
 pub fn Desk.exclude_source(edit self, source: Int) {
   require 0 <= source < @source_count()
   claim @is_excluded(source)

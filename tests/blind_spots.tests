@@ -110,3 +110,15 @@ test "README.md's steps bring back the source's true quotes, or none" (seed: u32
   expect resume(edit desk, number + 1, event) and desk.is_excluded(0) != is_whole
   expect shows(desk, if is_whole { quotes } else { [] })
 }
+
+test "a snapshot that arrives after a disconnect brings its source back" {
+  var desk = desk_with_line_down()
+  expect send(edit desk, 0, 1, :resend([bid_a])) == :applied
+  expect not desk.is_excluded(0) and shows(desk, [bid_a])
+}
+
+test "if that snapshot is dropped, the source stays out until it's reconnected" {
+  var desk = desk_with_line_down()
+  expect desk.is_excluded(0) and shows(desk, [])
+  expect desk.reconnect_source(0) and shows(desk, [bid_a])
+}
