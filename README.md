@@ -166,6 +166,20 @@ A source's lapse times are kept beside its quotes, in a map by id and a sorted m
 
 A disconnect takes a source's quotes off the ladders, but keeps its table and its lapse times in memory for as long as there's a disconnect to undo. An advance drops those that lapse meanwhile, and a reconnect merges the rest back in as a resend would. With a million quotes at different prices on one route, that takes 0.8 s. The code for all that is in core/.
 
+## Memory
+Memory follows the quotes that are live or kept for a reconnect, and you needn't call anything to get it back. A source's table, its lapse times and a reserve's sorted prices each shrink once three quarters of their entries have gone. Small ones are left alone, so a source may keep some 30 KB to spare. Each route takes a few hundred bytes, whether or not it's quoted.
+
+Stet's runtime keeps some freed memory to use again, so a program's resident size falls by less than what the desk holds. In bench/bursts.stet, eight sources in turn each send a million quotes and lose all but one.
+
+| How the quotes go | The desk then holds | The program's resident memory |
+|-|-:|-:|
+| They lapse | 0.3 MB | 58 to 87 MB |
+| They lapse during a disconnect | 0.3 MB | 91 to 94 MB |
+| They're withdrawn | 0.2 MB | 33 MB |
+| They're withdrawn, each from a price of its own | 0.1 MB | 54 MB |
+
+The ranges are for callers that take the changes more or less often. A source whose quotes keep swelling and shrinking pays up to about 15 ns more a message for the rebuilding (bench/swelling.stet).
+
 ## Speed
 These times are from one core of a shared 2.1 GHz Xeon with AVX-512, and include taking the changes. They vary by about a fifth from run to run. With only AVX2, add about 5%.
 
@@ -219,6 +233,7 @@ These hold for a desk of any size, after any series of calls. A source is in goo
 - **When a reconnect works.** `reconnect_source` says yes exactly when you disconnected a source in good standing, nothing since has ended the chance, and its silence is short of any limit that it has. A reset or an earlier yes ends the chance, and so does any new message other than the next heartbeat. A no changes nothing, and neither answer changes another source.
 - **What comes back.** After a yes, the source is in good standing with just the quotes and lapse times that it had, less those that have lapsed. The reconnect uses no message number.
 - **Undoing a disconnect.** Disconnecting a source in good standing and reconnecting it straight away leaves every ladder, quote and lapse time as it was. If all you do in between is `receive` that source's messages, a yes leaves them as if it had never been disconnected.
+- **Giving memory back.** All of the above holds whenever the desk shrinks a table, so that changes no ladder, quote, outcome or report. No quote is kept for a reconnect once its lapse time has come.
 
 All of these go by the messages that you pass on. They say nothing of a restart, of when a snapshot was sent, or of a lost message that no later number has revealed yet.
 
@@ -231,10 +246,11 @@ The proofs are about calls that return, so they don't rule out a panic. They tak
 - That a ladder has eight rows, and that the limits on a quote are the numbers above.
 - Which reason and which quote `:excluded` names, when a quote is out of range.
 - That changes come grouped by ladder, with the best row first.
+- That memory is given back, and that this doesn't happen too often.
 - That the steps under Reconnecting keep a withdrawn quote off the screen.
 - That `receive_all_timed` does the same as `receive_timed` on each message.
 
-Random sessions are compared with a plain sort of all live quotes (tests/model.tests), on tiny desks and on one of 16,385 routes. Some have lapses, silences and reconnects too. test/lapsing.stet lets a million quotes lapse within ten seconds, and test/reconnecting.stet reconnects a source that has a million. test/full_size.stet plays two million messages over 500 routes, and over one very deep route. test/busy_desk.stet checks that a million messages of each feed above give the changes that they did before the package was tuned. test/importer.sh runs the examples above in a new program, and checks that it doesn't have to prove the package again. Otherwise, speed and memory are only measured by hand.
+Random sessions are compared with a plain sort of all live quotes (tests/model.tests), on tiny desks and on one of 16,385 routes. Some have lapses, silences and reconnects too. test/lapsing.stet lets a million quotes lapse within ten seconds, and test/reconnecting.stet reconnects a source that has a million. test/full_size.stet plays two million messages over 500 routes, and over one very deep route. test/busy_desk.stet checks that a million messages of each feed above give the changes that they did before the package was tuned. test/importer.sh runs the examples above in a new program, and checks that it doesn't have to prove the package again. tests/memory.tests compares what a desk holds after a random burst with what the surviving quotes take alone, and test/bursts.stet checks that it holds under a megabyte after each of the four bursts above. Otherwise, speed and memory are only measured by hand.
 
 ## What's checked at run time
 Totals are 64-bit, and one that overflowed would panic and not wrap. Passing a source that the desk doesn't have panics, and so does asking for the ladder of an unknown route, or setting a silence limit below 1. `receive_all` and `receive_all_timed` check all their messages' sources before they apply any.
