@@ -49,6 +49,7 @@ pub fn blips_hide_no_silence(desk: Desk, source: Int, blips: [Blip]) -> ProofOnl
 
   var later = copy desk
   for blip in blips {
+    // No blip moves the deadline, and the desk shows no source that's past its own.
     invariant keeps_limits(desk, later) and keeps_silences(desk, later)
 
     match blip {
