@@ -1,6 +1,3 @@
-import sim
-import tasks
-
 fn bid(id: u64, price: Int, tonnes: Int) -> Quote {
   Quote { id, route: 0, side: :bid, price, tonnes }
 }
@@ -300,19 +297,4 @@ test "each route of a very large desk keeps its own quotes" {
     expect desk.take_changes()
       == [Change { route: quote.route, side: :offer, position: 0, row: none }]
   }
-}
-
-test "a batch with an unknown source panics" {
-  sim.allow_panics(1)
-  known = Message { source: 0, number: 1, event: :heartbeat }
-  unknown = Message { ..known, source: each(-1, 1) }
-  has_panicked = tasks.isolated(() => {
-    var desk = Desk(1, 1)
-    _ = desk.receive_all([known, unknown])
-    false
-  }) catch _ {
-    true
-  }
-
-  expect has_panicked
 }

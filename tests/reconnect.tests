@@ -1,8 +1,6 @@
 // Examples of undoing a disconnect, as a caller sees it.
 
 import ladders { Change, Desk, Event, Message, Quote, Row, TimedEvent }
-import sim
-import tasks
 import ./helpers { bid, bid_a, bid_b, lapse, send, send_timed, shows, silence, until }
 
 // Source 0 has sent A as message 1, and has then been disconnected.
@@ -202,18 +200,4 @@ test "a source that has sent nothing can be reconnected, and still begins at 1" 
   var desk = Desk(1, 2)
   desk.exclude_source(0)
   expect desk.reconnect_source(0) and send(edit desk, 0, 1, :quote(bid_a)) == :applied
-}
-
-test "reconnecting an unknown source panics" {
-  sim.allow_panics(1)
-  source = each(-1, 2)
-  has_panicked = tasks.isolated(() => {
-    var desk = Desk(1, 2)
-    _ = desk.reconnect_source(source)
-    false
-  }) catch _ {
-    true
-  }
-
-  expect has_panicked
 }

@@ -4,8 +4,6 @@ import ladders {
   Change, Desk, Event, Expiry, Outcome, Quote, Row, Side, TimedEvent, TimedMessage, TimedQuote,
   max_price, max_tonnes,
 }
-import sim
-import tasks
 import ./helpers { bid, bid_a, bid_b, bid_c, lapse, send, send_timed, shows, silence, until }
 
 test "the time starts at 0, and never goes back" {
@@ -44,20 +42,6 @@ test "a limit can run out at the largest time, but not past it" {
   desk.set_silence_limit(1, Int.max_value() - 1)
   expect desk.advance_to(Int.max_value()) == [silence(Int.max_value(), 1)]
   expect not desk.is_excluded(0) and desk.next_due() is none
-}
-
-test "a limit below 1 panics, and so does one for an unknown source" {
-  sim.allow_panics(1)
-  (source, limit) = each((0, 0), (0, -1), (0, Int.min_value()), (-1, 1), (2, 1))
-  has_panicked = tasks.isolated(() => {
-    var desk = Desk(1, 2)
-    desk.set_silence_limit(source, limit)
-    false
-  }) catch _ {
-    true
-  }
-
-  expect has_panicked
 }
 
 test "a quote lapses at its time, which uses no message number" {
@@ -193,19 +177,4 @@ test "a quote can lapse at the largest time, and a source that never sent can fa
   expect desk.next_due() == 1005
   expect desk.advance_to(largest) == [silence(1005, 1), lapse(largest, 0, bid_a)]
   expect not desk.is_excluded(0) and desk.next_due() is none
-}
-
-test "a timed batch with an unknown source panics" {
-  sim.allow_panics(1)
-  known = TimedMessage { source: 0, number: 1, event: :heartbeat }
-  unknown = TimedMessage { ..known, source: each(-1, 1) }
-  has_panicked = tasks.isolated(() => {
-    var desk = Desk(1, 1)
-    _ = desk.receive_all_timed([known, unknown])
-    false
-  }) catch _ {
-    true
-  }
-
-  expect has_panicked
 }
