@@ -23,6 +23,13 @@ test "bids fall, offers rise, and each price has its total" {
   expect desk.pairs(:offer) == [(97, 20), (99, 7)]
 }
 
+test "a bid above an offer isn't matched with it" {
+  var desk = Desk(1, 2)
+  expect desk.send(0, 1, :quote(bid_b)) == :applied
+  expect desk.send(1, 1, :quote(offer(1, 2400, 50_000))) == :applied
+  expect desk.pairs(:bid) == [(2410, 50_000)] and desk.pairs(:offer) == [(2400, 50_000)]
+}
+
 test "a changed quote leaves nothing at its old price, side or route" {
   var desk = Desk(2, 1)
   expect desk.send(0, 1, :quote(bid(7, 90, 5))) == :applied

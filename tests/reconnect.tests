@@ -1,7 +1,7 @@
 // Examples of undoing a disconnect, as a caller sees it.
 
 import ladders { Change, Desk, Event, Message, Quote, Row, TimedEvent }
-import ./helpers { bid, bid_a, bid_b, lapse, send, send_timed, shows, silence, until }
+import ./helpers { bid, bid_a, bid_b, bid_c, lapse, send, send_timed, shows, silence, until }
 
 // Source 0 has sent A as message 1, and has then been disconnected.
 fn disconnected_desk() -> Desk {
@@ -52,6 +52,36 @@ test "a quote keeps its lapse time, and stays gone unreported if that has come" 
 
   expect desk.reconnect_source(0) and shows(desk, [bid_a]) and desk.next_due() == 100
   expect desk.advance_to(100) == [lapse(100, 0, bid_a)]
+}
+
+test "each disconnected source's quotes lapse unreported, until it's reconnected" {
+  var desk = Desk(1, 2)
+  expect send_timed(edit desk, 0, 1, :quote(until(50, bid_a))) == :applied
+  expect send(edit desk, 0, 2, :quote(bid_b)) == :applied
+  expect send_timed(edit desk, 1, 1, :quote(until(80, bid_c))) == :applied
+  for source in 0..2 { desk.exclude_source(source) }
+  expect desk.advance_to(60) == []
+
+  expect desk.reconnect_source(1) and shows(desk, [bid_c]) and desk.next_due() == 80
+  expect desk.advance_to(90) == [lapse(80, 1, bid_c)]
+  expect desk.reconnect_source(0) and shows(desk, [bid_b]) and desk.next_due() is none
+}
+
+test "the few quotes that outlast a disconnect can still be withdrawn, replaced or lapse" {
+  bids = List.filled_by(1000, n => bid(u64(n + 1), 2401 + n, 5))
+  var desk = Desk(1, 2)
+  for quote in bids {
+    expect send_timed(edit desk, 0, quote.id, :quote(until(Int(quote.id), quote))) == :applied
+  }
+
+  desk.exclude_source(0)
+  expect desk.advance_to(997) == [] and desk.reconnect_source(0)
+  expect shows(desk, bids[997..].reversed()) and desk.next_due() == 998
+
+  plain = bid(999, 2400, 5)
+  expect send(edit desk, 0, 1001, :withdrawal(998)) == :applied
+  expect send(edit desk, 0, 1002, :quote(plain)) == :applied
+  expect desk.advance_to(2000) == [lapse(1000, 0, bids[999])] and shows(desk, [plain])
 }
 
 test "a line that keeps dropping doesn't hide a dead source" {
@@ -141,6 +171,19 @@ test "a reset leaves no disconnect to undo, for just that source" {
 
   expect not desk.reconnect_source(0) and desk.reconnect_source(1)
   expect shows(desk, [bid_b]) and desk.is_excluded(0) and not desk.is_excluded(1)
+}
+
+test "resetting a source in good standing leaves nothing to undo, and nothing due" {
+  var desk = Desk(1, 2)
+  desk.set_silence_limit(0, 30)
+  expect send_timed(edit desk, 0, 1, :quote(until(20, bid_a))) == :applied
+  desk.reset_source(0)
+  expect not desk.reconnect_source(0) and desk.next_due() is none and desk.advance_to(100) == []
+  desk.exclude_source(0)
+  expect not desk.reconnect_source(0)
+
+  expect send(edit desk, 0, 1, :resend([bid_a])) == :applied
+  expect shows(desk, [bid_a]) and desk.next_due() == 130
 }
 
 test "reconnecting a source in good standing doesn't restart its silence" {

@@ -178,3 +178,26 @@ test "a quote can lapse at the largest time, and a source that never sent can fa
   expect desk.advance_to(largest) == [silence(1005, 1), lapse(largest, 0, bid_a)]
   expect not desk.is_excluded(0) and desk.next_due() is none
 }
+
+test "a source that falls silent straight after a resend needs a higher number" {
+  var desk = Desk(1, 2)
+  desk.set_silence_limit(0, 30)
+  expect send(edit desk, 0, 3, :resend([bid_a])) == :applied
+  expect desk.advance_to(30) == [silence(30, 0)]
+  expect send(edit desk, 0, 3, :resend([bid_a])) == :stale and shows(desk, [])
+
+  expect send(edit desk, 0, 4, :heartbeat) == :awaiting_resend
+  expect send(edit desk, 0, 4, :resend([bid_a])) == :applied
+  expect shows(desk, [bid_a]) and desk.next_due() == 60
+}
+
+test "advancing too far can't be undone, even by a reset" {
+  var desk = Desk(1, 2)
+  expect desk.advance_to(1_000_000) == []
+  desk.reset_source(0)
+  expect desk.advance_to(1000) == [] and desk.now() == 1_000_000
+
+  resend = TimedEvent.resend([until(2000, bid_a), until(none, bid_b)])
+  expect send_timed(edit desk, 0, 1, resend) == :applied
+  expect shows(desk, [bid_b]) and desk.next_due() is none
+}
