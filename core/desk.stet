@@ -4,7 +4,7 @@
 // `internal`. If one were `pub`, every program that imports the package would have to prove it all
 // again.
 
-part expiry, reconnect, source, terms, timed, proofs/blips, proofs/desk, proofs/steps
+part expiry, holdings, reconnect, source, terms, timed, proofs/blips, proofs/desk, proofs/steps
 
 import masks
 import cpu/simd512
@@ -74,10 +74,7 @@ pub fn Desk.new(routes: Size, sources: Size) -> Desk {
     }
   }
 
-  Desk {
-    books: Books(2 * routes),
-    sources: List.filled(sources, Source { sequence: Sequence(), quotes: Quotes() }),
-  }
+  Desk { books: Books(2 * routes), sources: List.filled(sources, Source {}) }
 }
 
 pub fn Desk.route_count(self) -> Size { @books.size() / 2 }
@@ -392,7 +389,7 @@ inline fn Desk.prefetch(self, message: Message) {
     :resend(_) | :heartbeat => return
   }
 
-  @sources[message.source].quotes.prefetch(id)
+  @sources[message.source].live.quotes.prefetch(id)
 }
 
 inline fn Desk.apply(edit self, message: Message) -> Outcome {

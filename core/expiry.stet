@@ -85,7 +85,7 @@ fn Desk.first_due(self) -> Due? {
 
   var first: Due? = none
   for index, source in @sources {
-    if source.lapses.first() is some(lapse) {
+    if source.live.lapses.first() is some(lapse) {
       first = first_of(first, Due { time: lapse.time, source: index, is_silence: false })
     }
 
@@ -129,13 +129,12 @@ fn Desk.expire(edit self, due: Due) -> Expiry {
 
 // Withdraws the quote that's first to lapse, and returns it.
 fn Source.lapse_first(edit self, edit books: Books) -> Quote {
-  proved require @is_valid() and books.includes(@quotes)
-  claim @is_valid() and keeps_others(old books, old @quotes, books, @quotes)
-  claim quote_in(old @quotes, result.id) == result
+  proved require @is_valid() and books.includes(@live.quotes)
+  claim @is_valid() and keeps_others(old books, old @live.quotes, books, @live.quotes)
+  claim quote_in(old @live.quotes, result.id) == result
 
-  lapse = @lapses.first() else panic("a lapse is due")
-  @lapses.remove(lapse.id)
-  placed = @quotes.remove(lapse.id) else panic("only a live quote has a lapse time")
+  lapse = @live.lapses.first() else panic("a lapse is due")
+  placed = @live.remove_lapsed(lapse.id)
   books.subtract(placed)
 
   side = Side.all[placed.book % 2]

@@ -22,6 +22,13 @@ pub fn Sequence.new() -> Sequence {
   Sequence {}
 }
 
+// Says whether a message with this number would follow straight on from the highest seen.
+pub inline fn Sequence.is_next(self, number: u64) -> Bool {
+  claim result == (number == (@highest else 0) + 1)
+
+  number > 0 and number - 1 == (@highest else 0)
+}
+
 // Records a message's number, and says what to do with the message.
 pub inline fn Sequence.admit(edit self, number: u64, is_resend: Bool) -> Verdict {
   spec is_new = not (old @highest is some(seen) and number <= seen)
@@ -47,7 +54,7 @@ pub inline fn Sequence.admit(edit self, number: u64, is_resend: Bool) -> Verdict
   }
 
   if @highest is some(highest) and number <= highest { return :stale }
-  follows = number > 0 and number - 1 == (@highest else 0)
+  follows = @is_next(number)
 
   // Numbers are followed during an exclusion too. Otherwise a late resend could bring back quotes
   // that one of the ignored messages withdrew.
@@ -74,6 +81,13 @@ pub fn Sequence.exclude(edit self) {
   claim @is_excluded and @highest == old @highest and @last_resend == old @last_resend
 
   @is_excluded = true
+}
+
+// Ends an exclusion without a resend, for a source that's known to have missed nothing.
+pub fn Sequence.readmit(edit self) {
+  claim not @is_excluded and @highest == old @highest and @last_resend == old @last_resend
+
+  @is_excluded = false
 }
 
 // Excludes the source, and forgets its numbers, so that its next message can have any.

@@ -3,50 +3,47 @@
 part of desk
 
 type Source {
-  sequence: Sequence,
-  quotes: Quotes,
-  lapses: Lapses = Lapses(),
+  sequence: Sequence = Sequence(),
+  live: Holdings = Holdings {},
   silence_limit: Int? = none,
   silent_since: Int = 0,  // The time of its latest new message or setting of its limit.
-  // It has this just while there's a disconnect to undo.
-  parked: Box<Parked>? = none,
+  // What it had at a disconnect that can still be undone. None of it is in the books or falls due.
+  parked: Box<Holdings>? = none,
 }
 
-// An excluded source has no quotes, no quote is for 0 tonnes, and only live ones have lapse times.
+// An excluded source has no live quotes, and only an excluded one has parked quotes.
 spec fn Source.is_valid(self) -> Bool {
-  all_have_tonnage(@quotes.contents())
-    and (not @sequence.is_excluded or has_nothing(@quotes.contents()))
-    and (every id: u64 {
-      @lapses.time_of(id) is none or @quotes.contents().get(id) is not none
-    })
+  @live.is_valid()
+    and (not @sequence.is_excluded or has_nothing(@live.quotes.contents()))
     and (if @silence_limit is some(limit) { limit >= 1 })
-    and if @parked is some(parked) { parked.is_valid_for(@sequence) }
+    and if @parked is some(parked) { @sequence.is_excluded and parked.is_valid() }
 }
 
 inline fn Source.apply(edit self, edit books: Books, message: Message, now: Int) -> Outcome {
-  proved require @is_valid() and books.includes(@quotes)
-  claim @is_valid() and keeps_others(old books, old @quotes, books, @quotes)
+  proved require @is_valid() and books.includes(@live.quotes)
+  claim @is_valid() and keeps_others(old books, old @live.quotes, books, @live.quotes)
   claim if result is :stale | :awaiting_resend { identical(books, old books) }
 
+  is_next = @sequence.is_next(message.number)
   verdict = @sequence.admit(message.number, message.event is :resend(_))
   if verdict != :stale { @silent_since = now }
   match verdict {
     :apply => if message.event is :resend(_) { @parked = none }
     :stale => return :stale
     :still_excluded => {
-      if @parked is not none { keep_up_with(edit @parked, message) }
+      if not (is_next and message.event is :heartbeat) { @parked = none }
       return :awaiting_resend
     }
     :gap => return @exclude(edit books, :gap)
   }
 
-  apply_event(edit books, edit @quotes, message.event) catch reason {
+  apply_event(edit books, edit @live.quotes, message.event) catch reason {
     return @exclude(edit books, reason)
   }
 
   // A heartbeat does so little that even looking for lapse times would slow it by a tenth.
-  if message.event is not :heartbeat and not @lapses.is_empty() {
-    forget_lapses(edit @lapses, message.event)
+  if message.event is not :heartbeat and not @live.lapses.is_empty() {
+    forget_lapses(edit @live.lapses, message.event)
   }
 
   :applied
@@ -67,19 +64,20 @@ fn forget_lapses(edit lapses: Lapses, event: Event) {
 }
 
 fn Source.exclude(edit self, edit books: Books, reason: Reason) -> Outcome {
-  proved require all_have_tonnage(@quotes.contents()) and books.includes(@quotes)
-  claim has_nothing(@quotes.contents()) and keeps_others(old books, old @quotes, books, @quotes)
+  proved require all_have_tonnage(@live.quotes.contents()) and books.includes(@live.quotes)
+  claim has_nothing(@live.quotes.contents())
+    and keeps_others(old books, old @live.quotes, books, @live.quotes)
   claim result == :excluded(reason)
     and @sequence.is_excluded
     and @sequence.highest == old @sequence.highest
     and @sequence.last_resend == old @sequence.last_resend
   claim @silence_limit == old @silence_limit and @silent_since == old @silent_since
-  claim every id: u64 { @lapses.time_of(id) is none }
+  claim every id: u64 { @live.lapses.time_of(id) is none }
   claim identical(@parked, old @parked)
 
   @sequence.exclude()
-  @lapses = Lapses()
-  swap_quotes(edit books, edit @quotes, Quotes())
+  @live.lapses = Lapses()
+  swap_quotes(edit books, edit @live.quotes, Quotes())
   :excluded(reason)
 }
 

@@ -5,12 +5,12 @@ part of desk
 
 // The source's live quote with this id, if it has one.
 pub spec fn Desk.live_quote(self, source: Int, id: u64) -> Quote? {
-  if @sources.get(source) is some(found) { quote_in(found.quotes, id) } else { none }
+  if @sources.get(source) is some(found) { quote_in(found.live.quotes, id) } else { none }
 }
 
 // The total tonnage of all sources' live quotes at one price.
 pub spec fn Desk.tonnage_at(self, route: Int, side: Side, price: Int) -> Int {
-  @sources.sum(source => quoted_at(source.quotes.contents(), route, side, price))
+  @sources.sum(source => quoted_at(source.live.quotes.contents(), route, side, price))
 }
 
 // The desks have the same routes and sources, and all but one source are just as they were.
@@ -183,11 +183,11 @@ spec fn book_for(route: Int, side: Side) -> Int {
 
 // When the source's live quote with this id lapses, if it has such a quote and it ever does.
 pub spec fn Desk.lapse_time(self, source: Int, id: u64) -> Int? {
-  if @sources.get(source) is some(found) { found.lapses.time_of(id) } else { none }
+  if @sources.get(source) is some(found) { found.live.lapses.time_of(id) } else { none }
 }
 
 spec fn Source.lapses_by(self, id: u64, time: Int) -> Bool {
-  @lapses.time_of(id) is some(until) and until <= time
+  @live.lapses.time_of(id) is some(until) and until <= time
 }
 
 // The source is in good standing, and by that time its silence has reached its limit.
@@ -261,8 +261,8 @@ spec fn if_firm(timed: TimedQuote, now: Int) -> TimedQuote? {
 pub spec fn Desk.is_pending(self, expiry: Expiry) -> Bool {
   source = @sources.get(expiry.source) else return false
   not source.falls_silent_by(expiry.time - 1) and match expiry.cause {
-    :lapse(quote) =>
-      quote_in(source.quotes, quote.id) == quote and source.lapses.time_of(quote.id) == expiry.time
+    :lapse(quote) => quote_in(source.live.quotes, quote.id) == quote
+      and source.live.lapses.time_of(quote.id) == expiry.time
     :silence => source.falls_silent_by(expiry.time)
   }
 }
@@ -292,9 +292,9 @@ spec fn is_advanced(before: Source, after: Source, time: Int) -> Bool {
     and after.sequence.is_excluded == (before.sequence.is_excluded or before.falls_silent_by(time))
     and every id: u64 {
       if before.falls_silent_by(time) or before.lapses_by(id, time) {
-        after.quotes.contents().get(id) is none
+        after.live.quotes.contents().get(id) is none
       } else {
-        keeps_quote(before, after, id)
+        keeps_quote(before.live, after.live, id)
       }
     }
 }
@@ -315,7 +315,7 @@ spec fn keeps_firm_parked(before: Source, after: Source, time: Int) -> Bool {
   }
 }
 
-spec fn keeps_quote(before: Source, after: Source, id: u64) -> Bool {
+spec fn keeps_quote(before: Holdings, after: Holdings, id: u64) -> Bool {
   after.quotes.contents().get(id) == before.quotes.contents().get(id)
     and after.lapses.time_of(id) == before.lapses.time_of(id)
 }

@@ -42,7 +42,7 @@ pub fn Desk.receive_timed(edit self, message: TimedMessage) -> Outcome {
       if affects(plain.event, id) {
         @live_quote(source, id) == stored?.quote and @lapse_time(source, id) == stored?.until
       } else {
-        keeps_quote((old @sources)[source], @sources[source], id)
+        keeps_quote((old @sources)[source].live, @sources[source].live, id)
       }
     }
   }
@@ -59,7 +59,7 @@ pub fn Desk.receive_timed(edit self, message: TimedMessage) -> Outcome {
   event = plain_event(message.event, @time, @route_count())
   outcome = @receive(Message { source: message.source, number: message.number, event })
   if outcome is :applied {
-    record_lapses(edit @sources[message.source].lapses, message.event, @time)
+    record_lapses(edit @sources[message.source].live.lapses, message.event, @time)
   }
 
   outcome

@@ -73,12 +73,12 @@ spec fn show_the_same(a: Desk, b: Desk) -> Bool {
   }
 }
 
-// Anything that one desk has parked for the source is what the other has live.
+// Anything that one desk has parked for the source is what the other has live, at the same numbers.
 spec fn is_up_to_date(dropped: Desk, steady: Desk, source: Int) -> Bool {
-  parked = dropped.sources[source].parked else return true
-  live = steady.sources[source]
-  identical(parked.sequence, live.sequence) and every id: u64 {
-    parked.quotes.contents().get(id) == live.quotes.contents().get(id)
-      and parked.lapses.time_of(id) == live.lapses.time_of(id)
-  }
+  (offline, online) = (dropped.sources[source], steady.sources[source])
+  parked = offline.parked else return true
+  not online.sequence.is_excluded
+    and offline.sequence.highest == online.sequence.highest
+    and offline.sequence.last_resend == online.sequence.last_resend
+    and every id: u64 { keeps_quote(parked, online.live, id) }
 }

@@ -3,7 +3,7 @@
 part of desk
 
 spec fn total_of(sources: [Source], book: Int, key: SortKey) -> Int {
-  sources.sum(source => total_in(source.quotes.contents(), book, key))
+  sources.sum(source => total_in(source.live.quotes.contents(), book, key))
 }
 
 // What the other sources have in the books is the same as before.
@@ -44,7 +44,7 @@ spec fn lists_rows(
 
 proof fn books_include_source(desk: Desk, source: Int) {
   require 0 <= source < desk.sources.size
-  claim desk.books.includes(desk.sources[source].quotes)
+  claim desk.books.includes(desk.sources[source].live.quotes)
 }
 
 // What the books hold at a price, which is nothing if no key stands for it.
@@ -64,9 +64,9 @@ proof fn tonnage_is_total(desk: Desk, route: Size, side: Side, price: Int) {
   spec book = book_for(route, side)
   spec key = if side == :bid { -price } else { price }
   prove every source in desk.sources {
-    quoted_at(source.quotes.contents(), route, side, price)
+    quoted_at(source.live.quotes.contents(), route, side, price)
       == if -(1 << 31) <= key < rows.vacant {
-        total_in(source.quotes.contents(), book, SortKey(key))
+        total_in(source.live.quotes.contents(), book, SortKey(key))
       } else {
         0
       }
@@ -99,7 +99,7 @@ spec fn is_first_due(sources: [Source], count: Int, first: Due?) -> Bool {
         and if due.is_silence {
           sources[due.source].falls_silent_by(due.time)
         } else {
-          any id: u64 { sources[due.source].lapses.time_of(id) == due.time }
+          any id: u64 { sources[due.source].live.lapses.time_of(id) == due.time }
         }
     }
 }
@@ -117,8 +117,8 @@ spec fn is_partly_advanced(before: Source, after: Source, time: Int) -> Bool {
     and identical(after.parked, before.parked)
     and (after.sequence.is_excluded == before.sequence.is_excluded or before.falls_silent_by(time))
     and every id: u64 {
-      keeps_quote(before, after, id)
-        or (after.quotes.contents().get(id) is none
+      keeps_quote(before.live, after.live, id)
+        or (after.live.quotes.contents().get(id) is none
           and (before.falls_silent_by(time) or before.lapses_by(id, time)))
     }
 }
@@ -150,8 +150,8 @@ proof fn first_due_is_pending(desk: Desk, due: Due) {
   spec source = desk.sources[due.source]
   if due.is_silence {
     prove desk.is_pending(Expiry { time: due.time, source: due.source, cause: :silence })
-  } else if source.lapses.first() is some(lapse)
-      and quote_in(source.quotes, lapse.id) is some(quote) {
+  } else if source.live.lapses.first() is some(lapse)
+      and quote_in(source.live.quotes, lapse.id) is some(quote) {
     prove desk.is_pending(Expiry { time: due.time, source: due.source, cause: :lapse(quote) })
   }
 }

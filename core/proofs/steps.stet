@@ -26,7 +26,7 @@ spec fn have_same_sources(a: Desk, b: Desk) -> Bool {
     a.sources[source].sequence.is_excluded == b.sources[source].sequence.is_excluded
       and has_same_counts(a.sources[source], b.sources[source])
       and every id: u64 {
-        keeps_quote(a.sources[source], b.sources[source], id)
+        keeps_quote(a.sources[source].live, b.sources[source].live, id)
           and a.parked_quote(source, id) == b.parked_quote(source, id)
       }
   }
@@ -34,7 +34,9 @@ spec fn have_same_sources(a: Desk, b: Desk) -> Bool {
 
 spec fn have_same_quotes(a: Desk, b: Desk) -> Bool {
   a.sources.size == b.sources.size and every source in 0..a.sources.size {
-    every id: u64 { keeps_quote(a.sources[source], b.sources[source], id) }
+    every id: u64 {
+      keeps_quote(a.sources[source].live, b.sources[source].live, id)
+    }
   }
 }
 
@@ -109,16 +111,16 @@ proof fn quotes_decide_ladders(a: Desk, b: Desk) {
 proof fn quotes_decide_total(a: [Source], b: [Source], book: Int, key: SortKey) {
   require a.size == b.size
   require every source in 0..a.size {
-    every id: u64 { keeps_quote(a[source], b[source], id) }
+    every id: u64 { keeps_quote(a[source].live, b[source].live, id) }
   }
 
   claim total_of(a, book, key) == total_of(b, book, key)
 
   prove every source in 0..a.size {
-    total_in(a[source].quotes.contents(), book, key)
-      == total_in(b[source].quotes.contents(), book, key)
+    total_in(a[source].live.quotes.contents(), book, key)
+      == total_in(b[source].live.quotes.contents(), book, key)
   } by {
-    equal_totals(a[source].quotes.contents(), b[source].quotes.contents(), book, key)
+    equal_totals(a[source].live.quotes.contents(), b[source].live.quotes.contents(), book, key)
   }
 }
 
