@@ -4,7 +4,7 @@
 // `internal`. If one were `pub`, every program that imports the package would have to prove it all
 // again.
 
-part expiry, holdings, reconnect, source, terms, timed, proofs/blips, proofs/desk, proofs/steps
+part expiry, holdings, source, standing, terms, timed, proofs/blips, proofs/desk, proofs/steps
 
 import masks
 import cpu/simd512
@@ -17,7 +17,7 @@ import ./contents { Contents, all_have_tonnage, equal_totals, has_nothing, share
 import ./ladder as rows { Ladder, SortKey }
 import ./lapses { Lapses }
 import ./quotes { Quotes }
-import ./sequence { Sequence }
+import ./sequence { Sequence, Verdict }
 import ./slots { Placement }
 
 // How many messages ahead `receive_all` starts loading memory.
@@ -262,47 +262,6 @@ inline fn Desk.check_sources(self, messages: [Message]) {
   if not messages.all(message => 0 <= message.source < @source_count()) {
     panic("a message is from a source that the desk doesn't have")
   }
-}
-
-// Call this when a source disconnects. Its quotes are left out until it resends everything or is
-// reconnected, and the messages that it has already sent are still stale if they come again.
-// Drop any snapshot that was already on its way, since that would bring the source back.
-pub fn Desk.exclude_source(edit self, source: Int) {
-  require 0 <= source < @source_count()
-  claim @is_excluded(source)
-  claim @sources[source].silent_since == old @sources[source].silent_since
-  claim @sources[source].sequence.highest == old @sources[source].sequence.highest
-  claim @sources[source].sequence.last_resend == old @sources[source].sequence.last_resend
-  claim every id: u64 { @live_quote(source, id) is none }
-  claim differ_only_in(old self, self, source)
-
-  // It can be undone if the source was in good standing, and otherwise it changes nothing.
-  claim if (old self).is_excluded(source) {
-    identical(self, old self)
-  } else {
-    @can_reconnect(source) and every id: u64 {
-      @parked_quote(source, id)?.quote == (old self).live_quote(source, id)
-        and @parked_quote(source, id)?.until == (old self).lapse_time(source, id)
-    }
-  }
-
-  @sources[source].disconnect(edit @books)
-}
-
-// Call this when a source starts its numbers again. Its quotes are left out until it resends
-// everything. Its next message counts as new whatever its number, so drop any that it sent earlier.
-// No outcome reveals a restart, so you have to learn of it from the feed itself.
-pub fn Desk.reset_source(edit self, source: Int) {
-  require 0 <= source < @source_count()
-  claim @is_excluded(source) and @sources[source].sequence.highest is none
-  claim @sources[source].sequence.last_resend is none
-  claim not @is_parked(source)
-  claim every id: u64 { @live_quote(source, id) is none }
-  claim differ_only_in(old self, self, source)
-
-  @exclude_source(source)
-  @sources[source].parked = none
-  @sources[source].sequence.reset()
 }
 
 // Returns the rows that differ from what they were at the last call. At first all rows are empty.

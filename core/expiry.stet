@@ -76,6 +76,20 @@ pub fn Desk.advance_to(edit self, time: Int) -> List<Expiry> {
   expiries
 }
 
+// Parked quotes lapse unreported, since they're on no ladder.
+fn Desk.drop_lapsed_parked(edit self, now: Int) {
+  claim identical(self, Desk { ..old self, sources: @sources })
+  claim @sources.size == old @sources.size
+  claim every at in 0..@sources.size { is_parked_advanced((old @sources)[at], @sources[at], now) }
+
+  for index in 0..@sources.size {
+    invariant every at in 0..index { is_parked_advanced((old @sources)[at], @sources[at], now) }
+    invariant every at in index..@sources.size { identical(@sources[at], (old @sources)[at]) }
+
+    if edit @sources[index].parked is some(parked) { parked.drop_lapsed(now) }
+  }
+}
+
 // When a source's next quote lapses, or when it falls silent.
 data Due { time: Int, source: Int, is_silence: Bool }
 
@@ -119,8 +133,7 @@ fn Desk.expire(edit self, due: Due) -> Expiry {
 
   Due { time, source, is_silence } = due
   if is_silence {
-    @exclude_source(source)
-    @sources[source].parked = none  // Only the caller's own disconnect can be undone.
+    _ = @sources[source].exclude(edit @books)
     Expiry { time, source, cause: :silence }
   } else {
     Expiry { time, source, cause: :lapse(@sources[source].lapse_first(edit @books)) }

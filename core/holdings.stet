@@ -11,6 +11,22 @@ spec fn Holdings.is_valid(self) -> Bool {
   }
 }
 
+// Puts other holdings on the ladders in place of these, and returns these.
+fn Holdings.swap(edit self, edit books: Books, take incoming: Holdings) -> Holdings {
+  proved require all_have_tonnage(@quotes.contents()) and books.includes(@quotes)
+  proved require all_have_tonnage(incoming.quotes.contents())
+  claim identical(self, old incoming) and identical(result, old self)
+  claim keeps_others(old books, old @quotes, books, @quotes)
+
+  books.swap_source(@quotes, incoming.quotes)
+  replace(edit self, incoming)
+}
+
+// The test saves a call for each message of a source that has no lapse times.
+inline fn Holdings.forget_lapse(edit self, id: u64) {
+  if not @lapses.is_empty() { @lapses.remove(id) }
+}
+
 // Removes a quote along with its lapse time, and returns it.
 inline fn Holdings.remove_lapsed(edit self, id: u64) -> Placement {
   @lapses.remove(id)

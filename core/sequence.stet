@@ -4,9 +4,10 @@ must not panic
 
 pub type Verdict =
   | apply
-  | stale  // It's a repeat, or it came late.
-  | gap    // The message before it is missing, so the source has just been excluded.
-  | still_excluded
+  | stale               // It's a repeat, or it came late.
+  | gap                 // The message before it is missing, so the source has just been excluded.
+  | still_excluded      // It's the next message, but the source was excluded already.
+  | gap_while_excluded  // The message before it is missing, and the source was excluded already.
 
 pub type Sequence {
   pub readonly highest: u64? = none,
@@ -20,13 +21,6 @@ pub fn Sequence.new() -> Sequence {
   claim result.highest is none and result.last_resend is none and not result.is_excluded
 
   Sequence {}
-}
-
-// Says whether a message with this number would follow straight on from the highest seen.
-pub inline fn Sequence.is_next(self, number: u64) -> Bool {
-  claim result == (number == (@highest else 0) + 1)
-
-  number > 0 and number - 1 == (@highest else 0)
 }
 
 // Records a message's number, and says what to do with the message.
@@ -43,6 +37,7 @@ pub inline fn Sequence.admit(edit self, number: u64, is_resend: Bool) -> Verdict
 
   // A gap is reported once, and only a resend ends the exclusion.
   claim (result == :gap) == (@is_excluded and not old @is_excluded)
+  claim (result == :still_excluded) == (old @is_excluded and is_next and not is_resend)
   claim if old @is_excluded and not is_resend { @is_excluded and result != :apply }
 
   if is_resend { return @admit_resend(number) }
@@ -54,12 +49,15 @@ pub inline fn Sequence.admit(edit self, number: u64, is_resend: Bool) -> Verdict
   }
 
   if @highest is some(highest) and number <= highest { return :stale }
-  follows = @is_next(number)
+  follows = number > 0 and number - 1 == (@highest else 0)
 
   // Numbers are followed during an exclusion too. Otherwise a late resend could bring back quotes
   // that one of the ignored messages withdrew.
   @highest = number
-  if @is_excluded { return :still_excluded }
+  if @is_excluded {
+    return if follows { :still_excluded } else { :gap_while_excluded }
+  }
+
   @is_excluded = not follows
   if follows { :apply } else { :gap }
 }

@@ -10,6 +10,14 @@ test "a late message doesn't close a gap, and a resend does" {
   expect sequence.admit(number + 1, false) == :apply
 }
 
+test "a gap is told apart from the next message while a source is excluded" {
+  var sequence = Sequence()
+  sequence.exclude()
+  expect sequence.admit(1, false) == :still_excluded
+  expect sequence.admit(3, false) == :gap_while_excluded
+  expect sequence.admit(4, false) == :still_excluded
+}
+
 test "a resend's number counts once, until a reset" {
   var sequence = Sequence()
   expect sequence.admit(1, false) == :apply

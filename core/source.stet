@@ -24,78 +24,54 @@ inline fn Source.apply(edit self, edit books: Books, message: Message, now: Int)
   claim @is_valid() and keeps_others(old books, old @live.quotes, books, @live.quotes)
   claim if result is :stale | :awaiting_resend { identical(books, old books) }
 
-  is_next = @sequence.is_next(message.number)
-  verdict = @sequence.admit(message.number, message.event is :resend(_))
-  if verdict != :stale { @silent_since = now }
-  match verdict {
-    :apply => if message.event is :resend(_) { @parked = none }
+  match @admit(message, now) {
+    :apply => {}
     :stale => return :stale
-    :still_excluded => {
-      if not (is_next and message.event is :heartbeat) { @parked = none }
-      return :awaiting_resend
+    :still_excluded | :gap_while_excluded => return :awaiting_resend
+    :gap => {
+      _ = @exclude(edit books)
+      return :excluded(:gap)
     }
-    :gap => return @exclude(edit books, :gap)
   }
 
-  apply_event(edit books, edit @live.quotes, message.event) catch reason {
-    return @exclude(edit books, reason)
-  }
-
-  // A heartbeat does so little that even looking for lapse times would slow it by a tenth.
-  if message.event is not :heartbeat and not @live.lapses.is_empty() {
-    forget_lapses(edit @live.lapses, message.event)
+  @live.apply(edit books, message.event) catch reason {
+    _ = @exclude(edit books)
+    return :excluded(reason)
   }
 
   :applied
 }
 
-// A quote that's replaced or withdrawn takes its lapse time with it.
-fn forget_lapses(edit lapses: Lapses, event: Event) {
-  claim every id: u64 {
-    lapses.time_of(id) == if affects(event, id) { none } else { (old lapses).time_of(id) }
-  }
-
-  match event {
-    :quote(quote) => lapses.remove(quote.id)
-    :withdrawal(id) => lapses.remove(id)
-    :resend(_) => lapses = Lapses()
-    :heartbeat => {}
-  }
-}
-
-fn Source.exclude(edit self, edit books: Books, reason: Reason) -> Outcome {
-  proved require all_have_tonnage(@live.quotes.contents()) and books.includes(@live.quotes)
-  claim has_nothing(@live.quotes.contents())
-    and keeps_others(old books, old @live.quotes, books, @live.quotes)
-  claim result == :excluded(reason)
-    and @sequence.is_excluded
-    and @sequence.highest == old @sequence.highest
-    and @sequence.last_resend == old @sequence.last_resend
-  claim @silence_limit == old @silence_limit and @silent_since == old @silent_since
-  claim every id: u64 { @live.lapses.time_of(id) is none }
-  claim identical(@parked, old @parked)
-
-  @sequence.exclude()
-  @live.lapses = Lapses()
-  swap_quotes(edit books, edit @live.quotes, Quotes())
-  :excluded(reason)
-}
-
-inline fn apply_event(edit books: Books, edit quotes: Quotes, event: Event) fails Reason {
-  proved require all_have_tonnage(quotes.contents()) and books.includes(quotes)
-  claim all_have_tonnage(quotes.contents()) and keeps_others(old books, old quotes, books, quotes)
+inline fn Holdings.apply(edit self, edit books: Books, event: Event) fails Reason {
+  proved require @is_valid() and books.includes(@quotes)
+  claim @is_valid() and keeps_others(old books, old @quotes, books, @quotes)
   claim succeeds == is_in_range(event, books.size() / 2)
   claim never fails :gap
   claim if succeeds {
     every id: u64 {
-      quote_in(quotes, id) == quote_after(event, id, quote_in(old quotes, id))
+      quote_in(@quotes, id) == quote_after(event, id, quote_in(old @quotes, id))
+    }
+  }
+
+  // A quote that's replaced or withdrawn takes its lapse time with it.
+  claim if succeeds {
+    every id: u64 {
+      @lapses.time_of(id) == if affects(event, id) { none } else { (old @lapses).time_of(id) }
     }
   }
 
   match event {
-    :quote(quote) => put(edit books, edit quotes, quote)
-    :withdrawal(id) => withdraw(edit books, edit quotes, id)
-    :resend(resent) => swap_quotes(edit books, edit quotes, table_of(resent, books.size() / 2))
+    :quote(quote) => {
+      put(edit books, edit @quotes, quote)
+      @forget_lapse(quote.id)
+    }
+    :withdrawal(id) => {
+      withdraw(edit books, edit @quotes, id)
+      @forget_lapse(id)
+    }
+    :resend(resent) => {
+      _ = @swap(edit books, Holdings { quotes: table_of(resent, books.size() / 2) })
+    }
     :heartbeat => {}
   }
 }
@@ -131,15 +107,6 @@ inline fn withdraw(edit books: Books, edit quotes: Quotes, id: u64) {
 
   quotes.prefetch(id)
   if quotes.remove(id) is some(placed) { books.subtract(placed) }
-}
-
-fn swap_quotes(edit books: Books, edit quotes: Quotes, take incoming: Quotes) {
-  proved require all_have_tonnage(quotes.contents()) and books.includes(quotes)
-  proved require all_have_tonnage(incoming.contents())
-  claim identical(quotes, old incoming) and keeps_others(old books, old quotes, books, quotes)
-
-  books.swap_source(quotes, incoming)
-  quotes = incoming
 }
 
 simd fn table_of(resent: [Quote], route_count: Size) -> Quotes fails Reason {
