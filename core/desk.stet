@@ -4,7 +4,16 @@
 // `internal`. If one were `pub`, every program that imports the package would have to prove it all
 // again.
 
-part expiry, holdings, source, standing, terms, timed, proofs/blips, proofs/desk, proofs/steps
+part expiry
+part holdings
+part source
+part standing
+part terms
+part timed
+part proofs/blips
+part proofs/desk
+part proofs/messages
+part proofs/steps
 
 import masks
 import cpu/simd512
@@ -53,9 +62,7 @@ pub type Desk { books: Books, sources: List<Source>, time: Int = 0 }
     @books.reported == old @books.reported
   }
   // A message that has been seen stays stale, unless its source starts its numbers again.
-  claim every pub method except [reset_source] {
-    keeps_numbers(old self, self) and keeps_stale(old self, self)
-  }
+  claim every pub method except [reset_source] { keeps_stale(old self, self) }
 
 pub fn Desk.new(routes: Size, sources: Size) -> Desk {
   claim result.route_count() == routes and result.source_count() == sources
@@ -135,90 +142,19 @@ pub simd fn Desk.receive(edit self, message: Message) -> Outcome {
   require 0 <= message.source < @source_count()
 
   spec source = message.source
-  spec before = old @sources[source].sequence
-  spec is_resend = message.event is :resend(_)
-  spec is_old = (old self).is_stale(message)
-  spec is_next = message.number == (before.highest else 0) + 1
 
-  // A repeated or late message changes nothing at all.
-  claim (result == :stale) == is_old
-  claim if is_old { identical(self, old self) }
+  // Its number decides whether it counts, and it never counts twice.
+  claim follows_message_rules(old self, self, message, result) and @is_stale(message)
 
-  // No message counts twice, and none can undo a later one.
-  claim @is_stale(message)
-  claim if before.highest is some(highest) and message.number < highest { result == :stale }
-
-  // Only a resend uses up a number for resends, and it does so even if it's refused.
-  claim @sources[source].sequence.last_resend
-    == if is_resend and not is_old { some(message.number) } else { before.last_resend }
-
-  // No other message shuts out the snapshot that ends with it, and a valid one restores its source.
-  claim if result != :stale and not is_resend {
-    every snapshot: Message {
-      if snapshot.source == source and snapshot.number == message.number {
-        @is_stale(snapshot) == (snapshot.event is not :resend(_))
-      }
-    }
-  }
-
-  claim if is_first_resend_of_latest(before, message)
-      and is_in_range(message.event, @route_count()) {
-    not @is_excluded(source) and every id: u64 {
-      @live_quote(source, id) == quote_after(message.event, id, none)
-    }
-  }
-
-  // After a gap, nothing but a resend is applied.
-  claim if not is_old and message.event is not :resend(_) and (before.is_excluded or not is_next) {
-    result != :applied and @is_excluded(message.source)
-  }
-
-  // The next message from a source in good standing is applied, and so is any new resend, unless a
-  // quote is out of range.
-  claim (result == :applied)
-    == (not is_old
-      and (is_resend or (is_next and not before.is_excluded))
-      and is_in_range(message.event, @route_count()))
-  claim (result == :excluded(:gap))
-    == (not is_old and not is_resend and not is_next and not before.is_excluded)
-  claim (result == :awaiting_resend) == (not is_old and not is_resend and before.is_excluded)
-  claim if result == :awaiting_resend { identical(@books, old @books) }
-
-  // A message that's applied has just its own effect. Any other new one leaves its source with no
-  // quotes.
-  claim if not is_old {
-    @sources[source].sequence.highest == message.number
-      and @is_excluded(source) == (result != :applied)
-  }
-
-  claim if not is_old {
-    every id: u64 {
-      @live_quote(source, id)
-        == if result == :applied {
-          quote_after(message.event, id, (old self).live_quote(source, id))
-        } else {
-          none
-        }
-    }
-  }
-
-  // The quotes that it stores never lapse, and the others keep their times.
+  // A message that's applied has just its own effect. The quotes that it stores never lapse, and
+  // the others keep their times.
   claim if result == :applied {
     every id: u64 {
-      @lapse_time(source, id)
-        == if affects(message.event, id) { none } else { (old self).lapse_time(source, id) }
+      @live_quote(source, id) == quote_after(message.event, id, (old self).live_quote(source, id))
+        and @lapse_time(source, id)
+          == if affects(message.event, id) { none } else { (old self).lapse_time(source, id) }
     }
   }
-
-  // After any new message but the next heartbeat, there's no disconnect left to undo.
-  claim if is_old or (is_next and message.event is :heartbeat) {
-    keeps_parked(old self, self, source)
-  } else {
-    not @is_parked(source)
-  }
-
-  claim if not is_old { @sources[source].silent_since == @now() }
-  claim differ_only_in(old self, self, source)
 
   simd512.enable()
   @apply(message)
@@ -236,7 +172,7 @@ pub simd fn Desk.receive_all(edit self, messages: [Message]) -> List<Outcome> {
   for at, message in messages {
     invariant outcomes.size == messages.size
     invariant every later in at..outcomes.size { outcomes[later] == :applied }
-    invariant keeps_numbers(old self, self) and keeps_stale(old self, self)
+    invariant keeps_stale(old self, self)
 
     if messages.get(at + lookahead) is some(later) { @prefetch(later) }
     outcome = @apply(message)

@@ -10,30 +10,9 @@ pub fn Desk.receive_timed(edit self, message: TimedMessage) -> Outcome {
 
   spec source = message.source
   spec plain = Message { source, number: message.number, event: untimed(message.event) }
-  spec before = old @sources[source].sequence
-  spec is_resend = message.event is :resend(_)
-  spec is_old = (old self).is_stale(plain)
-  spec is_next = message.number == (before.highest else 0) + 1
 
   // Lapse times make no difference to which messages count, or to who is excluded.
-  claim (result == :stale) == is_old
-  claim if is_old { identical(self, old self) }
-  claim @is_stale(plain)
-  claim (result == :applied)
-    == (not is_old
-      and (is_resend or (is_next and not before.is_excluded))
-      and is_in_range(plain.event, @route_count()))
-  claim (result == :excluded(:gap))
-    == (not is_old and not is_resend and not is_next and not before.is_excluded)
-  claim (result == :awaiting_resend) == (not is_old and not is_resend and before.is_excluded)
-  claim if result == :awaiting_resend { identical(@books, old @books) }
-  claim if not is_old {
-    @sources[source].sequence.highest == message.number
-      and @sources[source].sequence.last_resend
-        == (if is_resend { some(message.number) } else { before.last_resend })
-      and @sources[source].silent_since == @now()
-      and @is_excluded(source) == (result != :applied)
-  }
+  claim follows_message_rules(old self, self, plain, result) and @is_stale(plain)
 
   // A quote that it stores has just its own lapse time, and one that it leaves alone keeps its own.
   claim if result == :applied {
@@ -46,15 +25,6 @@ pub fn Desk.receive_timed(edit self, message: TimedMessage) -> Outcome {
       }
     }
   }
-
-  // After any new message but the next heartbeat, there's no disconnect left to undo.
-  claim if is_old or (is_next and message.event is :heartbeat) {
-    keeps_parked(old self, self, source)
-  } else {
-    not @is_parked(source)
-  }
-
-  claim differ_only_in(old self, self, source)
 
   event = plain_event(message.event, @time, @route_count())
   outcome = @receive(Message { source: message.source, number: message.number, event })
