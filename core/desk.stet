@@ -167,7 +167,7 @@ pub simd fn Desk.receive_all(edit self, messages: [Message]) -> List<Outcome> {
   claim same as Desk.receive_each
 
   simd512.enable()
-  @check_sources(messages)
+  @check_sources(messages, message => message.source)
   var outcomes = List.filled(messages.size, Outcome.applied)
   for at, message in messages {
     invariant outcomes.size == messages.size
@@ -185,17 +185,18 @@ pub simd fn Desk.receive_all(edit self, messages: [Message]) -> List<Outcome> {
 // The plain version of `receive_all`, which only its claim uses. It starts from the same list, so
 // that the prover can line up the two loops.
 fn Desk.receive_each(edit self, messages: [Message]) -> List<Outcome> {
-  @check_sources(messages)
+  @check_sources(messages, message => message.source)
   var outcomes = List.filled(messages.size, Outcome.applied)
   for at, message in messages { outcomes[at] = @receive(message) }
   outcomes
 }
 
-// As a `require` beside `same as`, this would be something that every caller had to prove.
-inline fn Desk.check_sources(self, messages: [Message]) {
-  claim every at in 0..messages.size { 0 <= messages[at].source < @source_count() }
+// This panics, because an importer would have to prove a `require` over a whole batch, or be warned
+// that checking it is slow.
+inline fn Desk.check_sources<M>(self, messages: [M], source_of: pure fn(M) -> Int) {
+  claim every at in 0..messages.size { 0 <= source_of(messages[at]) < @source_count() }
 
-  if not messages.all(message => 0 <= message.source < @source_count()) {
+  if not messages.all(message => 0 <= source_of(message) < @source_count()) {
     panic("a message is from a source that the desk doesn't have")
   }
 }

@@ -35,10 +35,10 @@ pub fn Desk.receive_timed(edit self, message: TimedMessage) -> Outcome {
   outcome
 }
 
-// Calls `receive_timed` on each message in turn, and returns their outcomes.
+// Calls `receive_timed` on each message in turn, and returns their outcomes. If any of them is from
+// a source that the desk doesn't have, it panics before it applies one.
 pub fn Desk.receive_all_timed(edit self, messages: [TimedMessage]) -> List<Outcome> {
-  require messages.all(message => 0 <= message.source < @source_count())
-
+  @check_sources(messages, message => message.source)
   var outcomes = List<Outcome>()
   for message in messages { outcomes.push(@receive_timed(message)) }
   outcomes

@@ -11,16 +11,24 @@ stet new "$app" tool empty
 cd "$app"
 stet add "$package" freight/ladders
 
-# Takes the example's number, and what it should print.
-try_example() {
-  awk -v wanted="$1" '/^```/ { inside = /stet/ && ++seen == wanted; next } inside' \
-    "$package/README.md" > src/main.stet
-
+prove_main() {
   verdict=$(stet prove 2>&1) || { echo "$verdict"; exit 1; }
   if echo "$verdict" | grep '^Proved'; then
     echo "an importer has to prove the package's claims: is there a proved require on a pub function?"
     exit 1
   fi
+
+  if echo "$verdict" | grep 'warning'; then
+    echo "an importer gets a warning"
+    exit 1
+  fi
+}
+
+# Takes the example's number, and what it should print.
+try_example() {
+  awk -v wanted="$1" '/^```/ { inside = /stet/ && ++seen == wanted; next } inside' \
+    "$package/README.md" > src/main.stet
+  prove_main
 
   printed=$(stet run)
   if [ "$printed" != "$2" ]; then
@@ -35,3 +43,17 @@ at 60, ask source 0 to resend"
 try_example 3 "row 0: 170000 t at 2410
 row 0: empty
 ask source 0 to resend"
+
+# The compiler can't tell that these batches' sources are in range.
+cat > src/main.stet <<'END'
+import freight/ladders { Desk, Message, TimedMessage }
+
+fn main() {
+  var desk = Desk(routes: 1, sources: 1)
+  sources = Env.args().filter_map(arg => arg.to_int())
+  plain = sources.map(source => Message { source, number: 1, event: :heartbeat })
+  timed = sources.map(source => TimedMessage { source, number: 2, event: :heartbeat })
+  Console.print("{desk.receive_all(plain)} {desk.receive_all_timed(timed)}")
+}
+END
+prove_main
