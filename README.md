@@ -237,7 +237,7 @@ These hold for a desk of any size, after any series of calls. A source is in goo
 
 All of these go by the messages that you pass on. They say nothing of a restart, of when a snapshot was sent, or of a lost message that no later number has revealed yet.
 
-The claims are in core/desk.stet, core/timed.stet, core/expiry.stet, core/reconnect.stet, core/proofs/steps.stet and core/proofs/blips.stet, and core/terms.stet defines the words that they use. They rest on claims about each part, which are proved too: the shuffles, the merge network, the reserve and the hash table.
+The claims are in core/desk.stet, core/timed.stet, core/expiry.stet, core/standing.stet, core/proofs/steps.stet and core/proofs/blips.stet, and core/terms/ defines the words that they use. They rest on claims about each part, which are proved too: the shuffles, the merge network, the reserve and the hash table.
 
 The proofs are about calls that return, so they don't rule out a panic. They take the number of rows and the limits on a quote from the package's own constants, and they assume the claims of Stet's Map and SortedMap.
 

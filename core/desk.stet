@@ -4,12 +4,8 @@
 // `internal`. If one were `pub`, every program that imports the package would have to prove it all
 // again.
 
-part expiry
-part holdings
-part source
-part standing
-part terms
-part timed
+part expiry, holdings, source, standing, timed
+part terms/numbers, terms/quotes, terms/reconnects, terms/screens, terms/time
 part proofs/blips
 part proofs/desk
 part proofs/messages
