@@ -6,10 +6,8 @@
 
 part expiry, holdings, source, standing, timed
 part terms/numbers, terms/quotes, terms/reconnects, terms/screens, terms/time
-part proofs/blips
-part proofs/desk
-part proofs/messages
-part proofs/steps
+part proofs/equal_ladders, proofs/screens, proofs/time, proofs/totals
+part proofs/blips, proofs/messages, proofs/steps
 
 import masks
 import cpu/simd512
