@@ -13,8 +13,7 @@ pub fn Desk.exclude_source(edit self, source: Int) {
   require 0 <= source < @source_count()
   claim @is_excluded(source)
   claim @sources[source].silent_since == old @sources[source].silent_since
-  claim @sources[source].sequence.highest == old @sources[source].sequence.highest
-  claim @sources[source].sequence.last_resend == old @sources[source].sequence.last_resend
+  claim has_same_numbers((old @sources)[source], @sources[source])
   claim every id: u64 { @live_quote(source, id) is none }
   claim differ_only_in(old self, self, source)
 
@@ -56,8 +55,7 @@ pub fn Desk.reconnect_source(edit self, source: Int) -> Bool {
     }
   }
 
-  claim @sources[source].sequence.highest == old @sources[source].sequence.highest
-  claim @sources[source].sequence.last_resend == old @sources[source].sequence.last_resend
+  claim has_same_numbers((old @sources)[source], @sources[source])
   claim differ_only_in(old self, self, source)
 
   @sources[source].reconnect(edit @books, @time)
@@ -128,9 +126,7 @@ fn Source.exclude(edit self, edit books: Books) -> Holdings {
   claim identical(result, old @live)
   claim has_nothing(@live.quotes.contents()) and every id: u64 { @live.lapses.time_of(id) is none }
   claim keeps_others(old books, old @live.quotes, books, @live.quotes)
-  claim @sequence.is_excluded
-    and @sequence.highest == old @sequence.highest
-    and @sequence.last_resend == old @sequence.last_resend
+  claim @sequence.is_excluded and has_same_numbers(old self, self)
   claim identical(self, Source { ..old self, sequence: @sequence, live: @live })
 
   @sequence.exclude()

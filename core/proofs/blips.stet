@@ -78,7 +78,6 @@ spec fn is_up_to_date(dropped: Desk, steady: Desk, source: Int) -> Bool {
   (offline, online) = (dropped.sources[source], steady.sources[source])
   parked = offline.parked else return true
   not online.sequence.is_excluded
-    and offline.sequence.highest == online.sequence.highest
-    and offline.sequence.last_resend == online.sequence.last_resend
+    and has_same_numbers(offline, online)
     and every id: u64 { keeps_quote(parked, online.live, id) }
 }

@@ -24,7 +24,9 @@ pub fn steps_match_jump(desk: Desk, stops: [Int], end: Int) -> ProofOnly<Bool> {
 spec fn have_same_sources(a: Desk, b: Desk) -> Bool {
   a.sources.size == b.sources.size and every source in 0..a.sources.size {
     a.sources[source].sequence.is_excluded == b.sources[source].sequence.is_excluded
-      and has_same_counts(a.sources[source], b.sources[source])
+      and has_same_numbers(a.sources[source], b.sources[source])
+      and has_same_deadline(a.sources[source], b.sources[source])
+      and a.is_parked(source) == b.is_parked(source)
       and every id: u64 {
         keeps_quote(a.sources[source].live, b.sources[source].live, id)
           and a.parked_quote(source, id) == b.parked_quote(source, id)

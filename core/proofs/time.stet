@@ -43,7 +43,8 @@ proof fn first_due_is_pending(desk: Desk, due: Due) {
 
 // Only things that are due by that time have happened to the source, though maybe not all of them.
 spec fn is_partly_advanced(before: Source, after: Source, time: Int) -> Bool {
-  has_same_counts(before, after)
+  has_same_numbers(before, after)
+    and has_same_deadline(before, after)
     and identical(after.parked, before.parked)
     and (after.sequence.is_excluded == before.sequence.is_excluded or before.falls_silent_by(time))
     and every id: u64 {
@@ -56,7 +57,6 @@ spec fn is_partly_advanced(before: Source, after: Source, time: Int) -> Bool {
 // All that has happened to the source is that its parked quotes have lapsed, up to that time.
 spec fn is_parked_advanced(before: Source, after: Source, time: Int) -> Bool {
   identical(after, Source { ..before, parked: after.parked })
-    and has_same_counts(before, after)
     and keeps_firm_parked(before, after, time)
 }
 

@@ -81,3 +81,8 @@ spec fn keeps_stale(before: Desk, after: Desk) -> Bool {
     if before.is_stale(message) { after.is_stale(message) }
   }
 }
+
+spec fn has_same_numbers(before: Source, after: Source) -> Bool {
+  after.sequence.highest == before.sequence.highest
+    and after.sequence.last_resend == before.sequence.last_resend
+}

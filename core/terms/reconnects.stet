@@ -30,8 +30,9 @@ spec fn keeps_parked(before: Desk, after: Desk, source: Int) -> Bool {
   }
 }
 
+// The same, except that the quotes whose lapse times have come by that time are gone.
 spec fn keeps_firm_parked(before: Source, after: Source, time: Int) -> Bool {
-  every id: u64 {
+  (after.parked is none) == (before.parked is none) and every id: u64 {
     after.parked_quote(id)
       == if before.parked_quote(id) is some(had) { if_firm(had, time) } else { none }
   }

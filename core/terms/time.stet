@@ -56,6 +56,11 @@ spec fn Source.reaches_limit_by(self, time: Int) -> Bool {
   @silence_limit is some(limit) and time - @silent_since >= limit
 }
 
+// Its limit and the start of its silence are the same.
+spec fn has_same_deadline(before: Source, after: Source) -> Bool {
+  after.silence_limit == before.silence_limit and after.silent_since == before.silent_since
+}
+
 spec fn keeps_limits(before: Desk, after: Desk) -> Bool {
   after.sources.size == before.sources.size and every source in 0..after.sources.size {
     after.sources[source].silence_limit == before.sources[source].silence_limit
@@ -98,7 +103,8 @@ pub spec fn are_in_order(expiries: [Expiry]) -> Bool {
 // What becomes of a source by that time. It's only excluded if its silence reaches its limit, and
 // otherwise it loses just the quotes whose lapse times have come, whether they're live or parked.
 spec fn is_advanced(before: Source, after: Source, time: Int) -> Bool {
-  has_same_counts(before, after)
+  has_same_numbers(before, after)
+    and has_same_deadline(before, after)
     and keeps_firm_parked(before, after, time)
     and after.sequence.is_excluded == (before.sequence.is_excluded or before.falls_silent_by(time))
     and every id: u64 {
@@ -108,13 +114,4 @@ spec fn is_advanced(before: Source, after: Source, time: Int) -> Bool {
         keeps_quote(before.live, after.live, id)
       }
     }
-}
-
-// Its message numbers, its limit, the start of its silence and any disconnect to undo remain.
-spec fn has_same_counts(before: Source, after: Source) -> Bool {
-  after.sequence.highest == before.sequence.highest
-    and after.sequence.last_resend == before.sequence.last_resend
-    and after.silence_limit == before.silence_limit
-    and after.silent_since == before.silent_since
-    and (after.parked is none) == (before.parked is none)
 }
