@@ -54,13 +54,13 @@ test "a reconnect shows a quote whose withdrawal was lost, until the next messag
   expect send(edit desk, 0, 3, :quote(bid_c)) == :excluded(:gap) and shows(desk, [])
 }
 
-test "that quote stays off the screen if the changes wait for the next message" {
+test "a quote whose withdrawal was lost stays off the screen if the changes wait for the next message" {
   var desk = desk_with_line_down()
   expect desk.reconnect_source(0) and send(edit desk, 0, 3, :quote(bid_c)) == :excluded(:gap)
   expect desk.take_changes() == []
 }
 
-test "if nothing was lost, the old quotes come back with that message" {
+test "if nothing was lost, the old quotes come back with the next message" {
   var desk = desk_with_line_down()
   expect desk.reconnect_source(0) and send(edit desk, 0, 2, :quote(bid_c)) == :applied
   expect desk.take_changes() == [
@@ -117,7 +117,7 @@ test "a snapshot that arrives after a disconnect brings its source back" {
   expect not desk.is_excluded(0) and shows(desk, [bid_a])
 }
 
-test "if that snapshot is dropped, the source stays out until it's reconnected" {
+test "if a snapshot on its way is dropped, the source stays out until it's reconnected" {
   var desk = desk_with_line_down()
   expect desk.is_excluded(0) and shows(desk, [])
   expect desk.reconnect_source(0) and shows(desk, [bid_a])

@@ -1,11 +1,15 @@
 // The quotes and calls that the examples share.
 
 import ladders {
-  Desk, Event, Expiry, Message, Outcome, Quote, Row, TimedEvent, TimedMessage, TimedQuote,
+  Desk, Event, Expiry, Message, Outcome, Quote, Row, Side, TimedEvent, TimedMessage, TimedQuote,
 }
 
 pub fn bid(id: u64, price: Int, tonnes: Int) -> Quote {
   Quote { id, route: 0, side: :bid, price, tonnes }
+}
+
+pub fn offer(id: u64, price: Int, tonnes: Int) -> Quote {
+  Quote { ..bid(id, price, tonnes), side: :offer }
 }
 
 pub const bid_a = bid(1, 2400, 70_000)
@@ -20,6 +24,11 @@ pub fn send(edit desk: Desk, source: Int, number: u64, take event: Event) -> Out
 
 pub fn send_timed(edit desk: Desk, source: Int, number: u64, take event: TimedEvent) -> Outcome {
   desk.receive_timed(TimedMessage { source, number, event })
+}
+
+// Returns one side of route 0 as pairs of price and tonnage.
+pub fn pairs(desk: Desk, side: Side) -> List<(Int, Int)> {
+  desk.ladder(0, side).map(row => (row.price, row.tonnes))
 }
 
 // Says whether the bids of route 0 are just these quotes, each on a row of its own.

@@ -156,7 +156,7 @@ test "a burst leaves about the memory that its survivors would take alone" (
   expect_memory_back(burst, ending, is_resent)
 }
 
-test "so does one that leaves just a price or two in each of many reserves" {
+test "memory comes back after a burst that leaves a price or two in each of many reserves" {
   var burst = Burst { routes: 100 }
   for n in 0..25_000 {
     timed = until(none, Quote { ..bid(u64(n), 1000 * n, 5), route: n % 100, side: :offer })

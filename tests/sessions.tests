@@ -177,7 +177,7 @@ test "a screen that applies the changes stays right, and is sent nothing that it
   market.play_to_screen()
 }
 
-test "so does the screen of a desk whose routes outgrow the packed slots" (seed: u32) {
+test "a screen stays right on a desk whose routes outgrow the packed slots" (seed: u32) {
   set_time_limit(120s)
   var market = Market.large(seed)
   market.play_to_screen()
