@@ -3,8 +3,9 @@
 // With no argument it plays 20 million messages. The name of a variation changes one thing about
 // the feed or the caller, to show that the speed doesn't depend on it.
 
-import ladders { Change, Desk, Event, Message, Outcome, Quote, Row, Side, depth }
+import ladders { Change, Desk, Event, Message, Outcome, Quote, Side }
 import random
+import ./plain_sort { check_ladders }
 
 pub const routes = 600
 pub const sources = 6
@@ -50,6 +51,10 @@ pub fn Feed.new(variation: Variation) -> Feed {
 fn Feed.add_quote(edit self, source: Int, quote: Quote) {
   edit broker = @brokers[source]
   if quote.route % busy_every == 0 { broker.busy.push(quote) } else { broker.quiet.push(quote) }
+}
+
+pub fn Feed.live_quotes(self) -> List<Quote> {
+  @brokers.flat_map(broker => broker.busy + broker.quiet)
 }
 
 fn Feed.tick(self) -> Int {
@@ -179,20 +184,6 @@ fn Caller.pass_in_batches(edit self, messages: [Message], edit rng: random.Rng) 
   }
 }
 
-pub fn check_ladders(desk: Desk, brokers: [Broker]) {
-  var totals = List.filled(2 * routes, Map<Int, Int>())
-  for quote in brokers.flat_map(broker => broker.busy + broker.quiet) {
-    totals[2 * quote.route + Int(quote.side)].get_or_insert(quote.price, 0) += quote.tonnes
-  }
-
-  for index, total in totals {
-    side = Side.all[index % 2]
-    rows = total.map((price, tonnes) => Row { price, tonnes })
-    best = rows.sorted_by(row => if side == :bid { -row.price } else { row.price })
-    if desk.ladder(index / 2, side) != best.first_items(depth) { panic("a ladder is wrong") }
-  }
-}
-
 // Prints the times, and returns a summary of all that the desk answered.
 pub fn play(variation: Variation, message_count: Int) -> Text {
   var feed = Feed(variation), piece = List<Message>(), batch_sizes = random.new(2)
@@ -210,7 +201,7 @@ pub fn play(variation: Variation, message_count: Int) -> Text {
     in_batches += Clock.monotonic() - middle
   }
 
-  check_ladders(caller.desk, feed.brokers)
+  check_ladders(caller.desk, feed.live_quotes())
   (single, batched) =
     (nanoseconds_each(singly, played / 2), nanoseconds_each(in_batches, played / 2))
   Log.line("{(singly + in_batches).ms()} ms: {single} ns singly, {batched} ns in batches")

@@ -6,7 +6,8 @@
 
 import ladders { Change, Desk, Message, Quote, TimedEvent, TimedMessage, TimedQuote }
 import random
-import ./busy_desk { Feed, check_ladders, nanoseconds_each, piece_size, routes, sources }
+import ./busy_desk { Feed, nanoseconds_each, piece_size, routes, sources }
+import ./plain_sort { check_ladders }
 
 // Gives each quote a random lapse time, and remembers the latest one for each source and id.
 data Stamper {
@@ -73,7 +74,7 @@ pub fn play(message_count: Int) {
     broker.quiet.retain(quote => stamper.untils[(source, quote.id)] > desk.now())
   }
 
-  check_ladders(desk, feed.brokers)
+  check_ladders(desk, feed.live_quotes())
   each_message = nanoseconds_each(spent, desk.now())
   Console.print("{spent.ms()} ms: {each_message} ns a message, and {lapse_count} quotes lapsed")
 }

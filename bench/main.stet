@@ -1,14 +1,15 @@
 // Times the package on made-up markets, and checks each one's final ladders against a plain sort.
 
-import ladders { Change, Desk, Message, Quote, Row, Side }
+import ladders { Change, Desk, Message, Quote, Side }
 import random
+import ./plain_sort { check_ladders }
 
 const message_count = 2_000_000
 
 // Each source has up to `quotes` quotes on each side of each route, among `prices` prices.
 pub data Market { routes: Int, sources: Int, quotes: Int, prices: Int }
 
-data Feed { opening: List<Message>, updates: List<Message>, closing: List<List<Quote>> }
+data Feed { opening: List<Message>, updates: List<Message>, closing: List<Quote> }
 
 fn any_quote(edit rng: random.Rng, market: Market, id: Int) -> Quote {
   side = Side.all[id % 2]
@@ -51,21 +52,7 @@ fn make_feed(market: Market) -> Feed {
     }
   }
 
-  Feed { opening, updates, closing: live }
-}
-
-fn check_ladders(desk: Desk, quotes: [List<Quote>]) {
-  var totals = List.filled(2 * desk.route_count(), Map<Int, Int>())
-  for quote in quotes.flat_map(list => list.filter(quote => quote.tonnes > 0)) {
-    totals[2 * quote.route + Int(quote.side)].get_or_insert(quote.price, 0) += quote.tonnes
-  }
-
-  for index, total in totals {
-    side = Side.all[index % 2]
-    rows = total.map((price, tonnes) => Row { price, tonnes })
-    best = rows.sorted_by(row => if side == :bid { -row.price } else { row.price })
-    if desk.ladder(index / 2, side) != best.first_items(8) { panic("a ladder is wrong") }
-  }
+  Feed { opening, updates, closing: live.flat_map(quotes => quotes) }
 }
 
 // Returns the mean time for a message, with the changes taken after every `batch` of them.

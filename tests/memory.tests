@@ -2,9 +2,8 @@
 
 import ladders { Desk, Quote, Side, TimedEvent, TimedQuote }
 import random
-import runtime
 import sim
-import tasks
+import ../bench/memory { counted, memory_left }
 import ./helpers { bid, send_timed, until }
 
 // How a burst's quotes go. Some stay throughout, or are sent again.
@@ -100,15 +99,6 @@ fn Line.end(edit self, burst: Burst, ending: Ending) {
   if ending is :resent | :lost_in_gap | :fell_silent | :reset { @send(:resend(burst.staying)) }
 }
 
-fn memory_left() -> Int {
-  runtime.read(:memory_left) else panic("the task has a limit")
-}
-
-// Runs `work` in a task whose memory is counted.
-fn counted(work: concurrent fn() -> Bool) -> Bool {
-  tasks.isolated(limits: tasks.Limits { memory: 1 << 30 }, work)
-}
-
 // Returns the desk after `play`, and how many more bytes it holds than it did before. By then it
 // has already reported on each quoted route, as the room for that depends on routes and not on
 // quotes.
@@ -128,7 +118,7 @@ fn measure(burst: Burst, play: fn(edit Line)) -> (Desk, Int) {
 fn expect_memory_back(burst: Burst, ending: Ending, is_resent: Bool) {
   all = burst.staying + burst.going
   left = burst.staying + if ending == :made_plain { burst.going.map(made_plain) } else { [] }
-  _ = counted(() => {
+  counted(() => {
     var (quiet, needed) = measure(burst, (edit line) => line.send_each(left))
     var (busy, held) = measure(burst, (edit line) => {
       if is_resent { line.send(:resend(all)) } else { line.send_each(all) }
@@ -141,8 +131,6 @@ fn expect_memory_back(burst: Burst, ending: Ending, is_resent: Bool) {
     for route in Set.of(all.map(timed => timed.quote.route)) {
       expect busy.ladder(route, :offer) == quiet.ladder(route, :offer)
     }
-
-    true
   })
 }
 
@@ -173,14 +161,13 @@ test "memory comes back after a burst that leaves a price or two in each of many
 
 test "reporting on a great many ladders at once leaves no room for that behind" {
   quotes = List.filled_by(20_000, route => until(none, Quote { ..bid(u64(route), 0, 5), route }))
-  _ = counted(() => {
+  counted(() => {
     var line = Line { desk: Desk(quotes.size, 1) }
     before = memory_left()
     line.send_each(quotes)
     line.send(:resend([]))
     expect line.desk.take_changes() == []
     expect before - memory_left() <= 24_000 and not line.desk.is_excluded(0)
-    true
   })
 }
 
