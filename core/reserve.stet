@@ -84,16 +84,12 @@ internal inline fn Reserve.pop_best(edit self, last_shown: i32) -> Level? {
     if key <= (result?.key else vacant) { @total_at(key) == 0 }
   }
 
-  from = @cell_of(last_shown)
-  var best: Level? = none
-  if edit @cells is some(cells) and first_used(cells, from) is some(at) {
-    best = Level { key: SortKey(@first_key + at), tonnes: cells[at] }
-    cells[at] = 0
-  } else if @rest is none {
-    @cells = none  // The ladder is no longer full, so there's nothing to keep behind it.
-  }
+  best = @pop_from_window(last_shown)
+  if @rest is not none { return @pop_best_with_rest(best) }
 
-  if @rest is none { best } else { @pop_best_with_rest(best) }
+  // With nothing to promote, the ladder is no longer full, and needs no cells behind it.
+  if best is none { @cells = none }
+  best
 }
 
 // Call this when the ladder's last row changes, to keep the window just behind it.
@@ -129,6 +125,14 @@ inline fn Reserve.adjust_cell(edit self, key: SortKey, change: Int) -> Bool {
   edit cells = @cells else return false
   cells[at] = u32.of(cells[at] + change) else return false
   true
+}
+
+// Removes and returns the window's best level. None may be as good as `last_shown`.
+inline fn Reserve.pop_from_window(edit self, last_shown: i32) -> Level? {
+  from = @cell_of(last_shown)
+  edit cells = @cells else return none
+  at = try first_used(cells, from)
+  Level { key: SortKey(@first_key + at), tonnes: replace(edit cells[at], 0) }
 }
 
 // Returns the first cell that has tonnage. Those before `from` have to be empty.
@@ -174,7 +178,7 @@ fn Reserve.subtract_elsewhere(edit self, key: SortKey, tonnes: Int) {
 
   edit rest = @rest else panic("only what was added is subtracted")
   rest.subtract(key, owed)
-  if rest.is_empty() { @rest = none } else { rest.trim() }
+  if rest.is_empty() { @rest = none }
 }
 
 // Finishes `pop_best`, given the level that it took from the window.
@@ -194,7 +198,7 @@ fn Reserve.pop_best_with_rest(edit self, from_window: Level?) -> Level? {
 fn Reserve.pop_rest_up_to(edit self, limit: Int) -> Level? {
   edit rest = @rest else return none
   best = rest.pop_up_to(limit)
-  if rest.is_empty() { @rest = none } else { rest.trim() }
+  if rest.is_empty() { @rest = none }
   best
 }
 

@@ -58,14 +58,6 @@ pub fn SparseLevels.is_empty(self) -> Bool {
   @keys.is_empty() and @far is none
 }
 
-// Call this after taking tonnage away. It gives back memory if most of the levels have gone.
-pub inline fn SparseLevels.trim(edit self) {
-  claim every key: SortKey { @total_at(key) == (old self).total_at(key) }
-
-  // A copy has no spare room.
-  if @peak.should_shrink(@keys.size + (@far?.size else 0), few_levels) { self = copy self }
-}
-
 internal simd fn SparseLevels.add(edit self, key: SortKey, tonnes: Int) {
   proved require tonnes > 0
   claim every other: SortKey {
@@ -94,13 +86,8 @@ internal simd fn SparseLevels.subtract(edit self, key: SortKey, tonnes: Int) {
     @total_at(other) == (old self).total_at(other) - if other == key { tonnes } else { 0 }
   }
 
-  if @is_past_lists(key) { return @subtract_far(key, tonnes) }
-  at = @count_worse(key)
-  @totals[at] -= tonnes
-  if @totals[at] == 0 {
-    @keys.remove(at)
-    @totals.remove(at)
-  }
+  if @is_past_lists(key) { @subtract_far(key, tonnes) } else { @subtract_near(key, tonnes) }
+  @trim()
 }
 
 // Removes and returns the best level, unless its key comes after `limit`.
@@ -119,7 +106,17 @@ pub fn SparseLevels.pop_up_to(edit self, limit: Int) -> Level? {
 
   if @keys.is_empty() and @far is not none { @refill() }
   if (try @keys.last()) > limit { return none }
-  Level { key: try @keys.pop(), tonnes: try @totals.pop() }
+  best = Level { key: try @keys.pop(), tonnes: try @totals.pop() }
+  @trim()
+  best
+}
+
+// Gives back memory if most of the levels have gone.
+inline fn SparseLevels.trim(edit self) {
+  claim every key: SortKey { @total_at(key) == (old self).total_at(key) }
+
+  // A copy has no spare room.
+  if @peak.should_shrink(@keys.size + (@far?.size else 0), few_levels) { self = copy self }
 }
 
 inline fn SparseLevels.is_past_lists(self, key: SortKey) -> Bool {
@@ -132,6 +129,20 @@ inline fn SparseLevels.count_worse(self, key: SortKey) -> Size {
   claim every at in 0..@keys.size { (@keys[at] > key) == (at < result) }
 
   @keys.count(other => other > key)
+}
+
+inline fn SparseLevels.subtract_near(edit self, key: SortKey, tonnes: Int) {
+  proved require 0 < tonnes <= @total_at(key) and not @is_past_lists(key)
+  claim every other: SortKey {
+    @total_at(other) == (old self).total_at(other) - if other == key { tonnes } else { 0 }
+  }
+
+  at = @count_worse(key)
+  @totals[at] -= tonnes
+  if @totals[at] == 0 {
+    @keys.remove(at)
+    @totals.remove(at)
+  }
 }
 
 fn SparseLevels.subtract_far(edit self, key: SortKey, tonnes: Int) {
