@@ -76,8 +76,10 @@ fn Index.put(edit self, id: u64, time: Int) {
 fn Index.remove(edit self, id: u64) {
   time = @by_id.swap_remove(id) else return
   _ = @by_time.remove((time, id))
+  @peak.record(@by_id.size)
   if @peak.should_shrink(@by_id.size, few_lapses) {
     @by_time = copy @by_time  // It has no `shrink_to_fit`, but a copy has no spare room.
     @by_id.shrink_to_fit()
+    @peak = @peak.restarted(@by_id.size)
   }
 }

@@ -1,18 +1,25 @@
-// Decides when a collection has lost enough of its items that it should give memory back.
+// Follows how large a collection has been, to decide when it should give memory back.
 
 must not panic
 
-// The most items that a collection has had room for since it last shrank.
-pub type Peak { most: Size }
+pub type Peak {
+  most: Size,         // The most items that it has had room for since it was last rebuilt.
+  earlier: Size = 0,  // The same for all the time before that.
+}
 
 pub fn Peak.new(room: Size = 0) -> Peak { Peak { most: room } }
 
-// Call this after each removal, and shrink the collection if it returns true. It never does for one
-// that's had no more than `few` items. Otherwise it waits until three quarters have gone, so those
-// removals pay for the work, however the size swings.
-pub inline fn Peak.should_shrink(edit self, size: Size, few: Size) -> Bool {
-  @most = max(@most, size)
-  if size > @most / 4 or @most <= few { return false }
-  @most = size
-  true
+// The most items that the collection has ever had room for.
+pub fn Peak.highest(self) -> Size { max(@most, @earlier) }
+
+// Call this after each removal.
+pub inline fn Peak.record(edit self, size: Size) { @most = max(@most, size) }
+
+// A collection that's had no more than `few` items never shrinks. Any other waits until three
+// quarters have gone, so those removals pay for the work, however the size swings.
+pub inline fn Peak.should_shrink(self, size: Size, few: Size) -> Bool {
+  size <= @most / 4 and @most > few
 }
+
+// Returns the peak for the same collection, once it's been rebuilt with this much room.
+pub fn Peak.restarted(self, room: Size) -> Peak { Peak { most: room, earlier: @highest() } }

@@ -115,8 +115,12 @@ pub fn SparseLevels.pop_up_to(edit self, limit: Int) -> Level? {
 inline fn SparseLevels.trim(edit self) {
   claim every key: SortKey { @total_at(key) == (old self).total_at(key) }
 
-  // A copy has no spare room.
-  if @peak.should_shrink(@keys.size + (@far?.size else 0), few_levels) { self = copy self }
+  size = @keys.size + (@far?.size else 0)
+  @peak.record(size)
+  if @peak.should_shrink(size, few_levels) {
+    self = copy self  // A copy has no spare room.
+    @peak = @peak.restarted(size)
+  }
 }
 
 inline fn SparseLevels.is_past_lists(self, key: SortKey) -> Bool {

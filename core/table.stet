@@ -51,7 +51,6 @@ pub type Table<S: Slot> {
   filled: Int = 0,
   spilled: Map<u64, Placement> = Map(),
   peak: Peak,
-  former_room: Size = 0,  // The most room that it had before it was last resized.
   // The plain map that all of this stands for.
   pub readonly contents: ProofOnly<Contents> = proof_only(SpecMap()),
 }
@@ -148,11 +147,7 @@ pub simd fn Table.put(edit self, id: u64, placed: Placement) -> Placement? {
     @origin = id -% narrow_ids / 2
   }
 
-  // It grows in small steps to save memory, but goes faster back to a size that it has had.
-  if @filled > crowded_load * @groups.size {
-    @resize(max(@size() + @size() / 4, min(2 * @size(), @former_room)))
-  }
-
+  if @filled > crowded_load * @groups.size { @resize(@room_to_grow()) }
   @insert(id, placed)
   replaced
 }
@@ -176,15 +171,26 @@ pub inline fn Table.remove(edit self, id: u64) -> Placement? {
 pub inline fn Table.trim(edit self) {
   claim every id: u64 { @contents.get(id) == (old @contents).get(id) }
 
-  if @peak.should_shrink(@size(), few_quotes) { @resize(@size() + @size() / 4) }
+  @peak.record(@size())
+  if @peak.should_shrink(@size(), few_quotes) { @resize(@snug_room()) }
+}
+
+// Room for its quotes and a quarter more. Growing in such small steps saves memory.
+fn Table.snug_room(self) -> Size { @size() + @size() / 4 }
+
+// A table doubles on its way back to a size that it has had, so that a source whose quotes keep
+// swelling and shrinking causes few rebuilds.
+fn Table.room_to_grow(self) -> Size {
+  regained = min(2 * @size(), @peak.highest())
+  max(regained, @snug_room())
 }
 
 fn Table.resize(edit self, count: Size) {
   claim every id: u64 { @contents.get(id) == (old @contents).get(id) }
 
-  most_room = max(@former_room, @room())
+  peak = @peak.restarted(count)
   self = rebuilt<S, S>(self, count)
-  @former_room = most_room
+  @peak = peak
 }
 
 // How far a pass over a table's quotes has got. It takes the groups first, and then what spilled.
