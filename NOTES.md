@@ -25,7 +25,6 @@ None.
 - Withdrawing an unknown id does nothing, and doesn't exclude the source.
 - A source in good standing may resend too, and a resend may skip numbers. The next message expected is the resend's number plus one.
 - A source whose first message isn't number 1 or a resend is excluded.
-- A late message doesn't close a gap, so a caller whose network reorders messages has to put them in order first.
 - Bids and offers are never matched, so a route's best bid may be above its best offer.
 - A source has no silence limit at first, and one that would run out past the largest time never does.
 - Setting a limit restarts a source's silence even if the value is the same, or the source is disconnected.
